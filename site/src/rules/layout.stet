@@ -1,0 +1,75 @@
+// How a design is laid out on one screen.
+import ./design { Design, ScreenWidth }
+
+// From left to right, a screen has a margin, the sidebar and a gap if there's a sidebar, the cards
+// with a gap between each two, and another margin.
+pub type Layout {
+  pub readonly screen: ScreenWidth,
+  pub readonly left_margin: Int,
+  pub readonly sidebar: Int,
+  pub readonly columns: Int,
+  pub readonly card: Int,
+  pub readonly gap: Int,
+  pub readonly right_margin: Int,
+}
+  claim @left_margin + @sidebar + @columns * @card + @gap_count() * @gap + @right_margin == @screen
+  claim @columns >= 1 and @card >= 1
+  claim @left_margin >= 0 and @sidebar >= 0 and @gap >= 0 and @right_margin >= 0
+
+pub fn Layout.has_sidebar(self) -> Bool { @sidebar > 0 }
+
+pub fn Layout.gap_count(self) -> Int {
+  if @sidebar > 0 { @columns } else { @columns - 1 }
+}
+
+// Whether so many cards of this width fit side by side, with the design's margins and sidebar.
+spec fn fits(design: Design, screen: Int, columns: Int, card: Int) -> Bool {
+  has_sidebar = design.has_sidebar and screen >= design.sidebar_from
+  sidebar = if has_sidebar { design.sidebar_width + design.gap } else { 0 }
+  2 * design.margin + sidebar + columns * card + (columns - 1) * design.gap <= screen
+}
+
+// The cards all have one width, so the pixels that they can't share go to the margins.
+pub fn lay_out(design: Design, screen: ScreenWidth) -> Layout {
+  require design.covers(screen)
+  claim result.screen == screen and result.gap == design.gap
+  claim result.sidebar
+    == if design.has_sidebar and screen >= design.sidebar_from { design.sidebar_width } else { 0 }
+  claim design.margin <= result.left_margin <= result.right_margin <= result.left_margin + 1
+
+  // There are as many columns as fit, up to the design's limit.
+  claim result.columns <= design.max_columns
+  claim result.columns == design.max_columns
+    or not fits(design, screen, result.columns + 1, design.min_card)
+
+  // The cards are as wide as fits, up to the maximum. One is only under the minimum if it's alone
+  // in its row, and the minimum doesn't fit.
+  claim result.card <= design.max_card
+  claim result.card == design.max_card or not fits(design, screen, result.columns, result.card + 1)
+  claim (result.card < design.min_card) == not fits(design, screen, 1, design.min_card)
+  claim result.card >= design.min_card or result.columns == 1
+
+  room = design.room(screen)
+  columns = ((room + design.gap) / (design.min_card + design.gap)).clamp(1, design.max_columns)
+  for_cards = room - (columns - 1) * design.gap
+  card = min(for_cards / columns, design.max_card)
+  spare = for_cards - columns * card
+
+  Layout {
+    screen,
+    left_margin: design.margin + spare / 2,
+    sidebar: if design.shows_sidebar(screen) { design.sidebar_width } else { 0 },
+    columns,
+    card,
+    gap: design.gap,
+    right_margin: design.margin + spare - spare / 2,
+  }
+}
+
+// Where a column begins, from the left edge of the screen.
+pub fn Layout.column_left(self, column: Int) -> Int {
+  claim if column == @columns - 1 { result + @card + @right_margin == @screen }
+
+  first = if @has_sidebar() { @left_margin + @sidebar + @gap } else { @left_margin }
+  first + column * (@card + @gap)
+}
