@@ -1,0 +1,27 @@
+import ./design { Measures }
+
+fn starts(design: Design) -> List<(Int, Int)> {
+  Survey(design).bands().map(band => (band.from, band.value.columns))
+}
+
+test "a column comes every 172 pixels, and the sidebar takes one away" {
+  expect starts(Measures {}) == [
+    (320, 1), (360, 2), (532, 3), (704, 4), (876, 5),
+    (1024, 4), (1152, 5), (1324, 6), (1496, 7), (1668, 8), (1840, 9), (2012, 10),
+  ]
+}
+
+test "a column that lasts for one pixel before the sidebar comes is found" {
+  expect starts(Measures { sidebar_from: 877, narrowest: 800, widest: 900 })
+    == [(800, 4), (876, 5), (877, 3)]
+}
+
+test "the sidebar begins a band even if it takes no column" {
+  expect starts(Measures { max_columns: 2 }) == [(320, 1), (360, 2), (1024, 2)]
+}
+
+test "the widest card can be at the sidebar's first pixel" {
+  design = Measures { max_card: 400, narrowest: 600, sidebar_from: 1000, sidebar_width: 625 }
+  widest = Survey(design).with_widest_card()
+  expect (widest.screen, widest.columns, widest.card) == (1000, 1, 327)
+}
