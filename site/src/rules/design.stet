@@ -1,13 +1,14 @@
 // What a designer decides about the grid. Every length is in whole CSS pixels.
 
 pub const widest_possible = 7680  // This is an 8K monitor with no scaling.
+pub const most_products = 500
 
 pub type ScreenWidth = Int where 200 <= it <= widest_possible
 pub type CardWidth = Int where 40 <= it <= 2000
 pub type Spacing = Int where 0 <= it <= 500
 pub type SidebarWidth = Int where 40 <= it <= 1000
 pub type ColumnLimit = Int where 1 <= it <= 40
-pub type ProductCount = Int where 1 <= it <= 500
+pub type ProductCount = Int where 1 <= it <= most_products
 
 // Each of these makes sense by itself, though two of them may be in conflict.
 pub data Measures {

@@ -1,0 +1,23 @@
+import ./design { Measures }
+
+expect [23, 24, 25].map(products => in_last_row(products, 4)) == [3, 4, 1]
+expect [23, 24, 25].map(products => row_count(products, 4)) == [6, 6, 7]
+expect [25, 26, 27, 28].map(products => is_half_empty(products, 4)) == [true, true, false, false]
+expect not is_half_empty(25, 1)
+expect is_half_empty(2, 6)
+
+test "24 products are awkward in seven and ten columns" {
+  expect half_empty_runs(Survey(Measures {}), 24)
+    == [Run { from: 1496, to: 1667, value: 7 }, Run { from: 2012, to: 2560, value: 10 }]
+}
+
+test "a number of columns that comes back after the sidebar is reported both times" {
+  expect half_empty_runs(Survey(Measures { widest: 1400 }), 12)
+    == [Run { from: 876, to: 1023, value: 5 }, Run { from: 1152, to: 1323, value: 5 }]
+}
+
+test "the nearest tidy counts are offered" {
+  expect tidier_counts(Survey(Measures { max_columns: 4, products: 15 })) == [12, 20]
+  expect tidier_counts(Survey(Measures { max_columns: 4, products: 5 })) == [8]
+  expect tidier_counts(Survey(Measures { max_columns: 2, products: 500 })) == [498]
+}
