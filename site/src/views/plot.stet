@@ -1,0 +1,91 @@
+// A chart over the screen widths, with the cursor that every such chart shares.
+import ../state/cursor
+import ../state/work
+import ./axis { Axis, screen_axis }
+
+pub live across = screen_axis(work.design)
+
+// `marks` are SVG shapes in the data's own units, with y upward. They're stretched to fill the
+// chart, which would distort text, so `labels` is HTML that's laid over them. The cursor's dot is
+// at the height `value`.
+pub view Plot(label: Str, up: Axis, value: Int, marks: view(), labels: view()) {
+  <div class="plot">
+    <Scrubber
+      role="slider"
+      tabindex="0"
+      aria-label={label}
+      aria-valuemin={work.design.narrowest}
+      aria-valuemax={work.design.widest}
+      aria-valuenow={cursor.screen}
+      aria-valuetext="{value} px on a screen of {cursor.screen} px"
+      on.keydown={step(event)}
+    >
+      for tick in up.ticks(6) {
+        <span class="level" style.bottom="{up.percent(tick)}%"><span>"{tick}"</span></span>
+      }
+      for tick in @across.ticks(6) {
+        <span class="tick" style.left="{@across.percent(tick)}%">"{tick}"</span>
+      }
+      <svg
+        viewBox="{@across.low} {-up.high} {@across.size()} {up.size()}"
+        preserveAspectRatio="none"
+      >
+        <g transform="scale(1 -1)">marks()</g>
+      </svg>
+      labels()
+      <div class="cursor" style.left="{@across.percent(cursor.screen)}%">
+        <span
+          class="dot"
+          class.leftward={@across.percent(cursor.screen) > 85.0}
+          style.bottom="{up.percent(value)}%"
+        >
+          <b>"{value} px"</b>
+        </span>
+        <span class="handle">"{cursor.screen}"</span>
+      </div>
+    </Scrubber>
+  </div>
+}
+
+// A box as wide as the screen axis, in which a press or a drag moves the cursor.
+pub view Scrubber(children: view(), ...div) {
+  var is_dragging = false
+
+  fn follow(pointer: PointerEvent) {
+    if @is_dragging { cursor.go_to(@across.value_at(pointer.x / pointer.width)) }
+  }
+
+  <div
+    class="scrubber"
+    on.pointerdown={
+      @is_dragging = event.button == 0
+      if not event.touch { follow(event) }  // A finger may only be scrolling the page.
+    }
+    on.pointermove={follow(event)}
+    on.pointerup={
+      follow(event)
+      @is_dragging = false
+    }
+    on.pointercancel={@is_dragging = false}
+    ...
+  >
+    children()
+  </div>
+}
+
+fn step(press: KeyEvent) {
+  if press.alt or press.ctrl or press.meta { return }
+
+  pixels = if press.shift { 10 } else { 1 }
+  match press.key {
+    "ArrowLeft" | "ArrowDown" => cursor.go_to(cursor.screen - pixels)
+    "ArrowRight" | "ArrowUp" => cursor.go_to(cursor.screen + pixels)
+    "PageDown" => cursor.go_back()
+    "PageUp" => cursor.go_on()
+    "Home" => cursor.go_to(work.design.narrowest)
+    "End" => cursor.go_to(work.design.widest)
+    else => return
+  }
+
+  press.prevent_default()
+}

@@ -1,0 +1,60 @@
+import test_tabs { css, open_tab }
+
+with test_tabs
+
+const chart = "Card width by screen width"
+
+test "there's a tooth for each band, with its number of columns" {
+  tab = open_tab("/")
+  expect tab.texts(css(".count")) == ["1", "2", "3", "4", "5", "4", "5", "6", "7", "8", "9", "10"]
+  expect tab.count(css(".tooth.with-sidebar")) == 7
+  expect tab.texts(css(".limit")) == ["max 280", "min 156"]
+}
+
+test "a tooth runs from its first width to its last" {
+  tab = open_tab("/")
+  expect tab.attribute(css(".tooth:nth-child(1) polyline"), "points") == "320,280 359,280"
+
+  beside_sidebar = tab.attribute(css(".tooth:nth-child(6) polyline"), "points") else ""
+  expect beside_sidebar.starts_with("1024,167 1028,168 ")
+  expect beside_sidebar.ends_with(" 1148,198 1151,198")
+}
+
+test "the keys move by a pixel, by ten, by a breakpoint and to the ends" {
+  tab = open_tab("/")
+  for (key, screen) in [
+    ("right", "1601"), ("shift+left", "1591"), ("pagedown", "1496"), ("pagedown", "1324"),
+    ("pageup", "1496"), ("home", "320"), ("left", "320"), ("end", "2560"), ("pageup", "2560"),
+  ] {
+    tab.press_in(chart, key)
+    expect tab.value("Screen width") == screen
+  }
+}
+
+test "a typed width is shown, and kept inside the range" {
+  tab = open_tab("/")
+  tab.type("Screen width", "1023")
+  tab.press("enter")
+  expect tab.texts(css("#readout")) == ["5 columns of 185 px"]
+  tab.click("Next breakpoint")
+  expect tab.texts(css("#readout")) == ["4 columns of 167 px"]
+  expect tab.texts(css(".stage .cursor span")) == ["167 px", "1024"]
+
+  tab.type("Screen width", "5")
+  tab.press("enter")
+  expect tab.value("Screen width") == "320" and tab.is_disabled("Previous breakpoint")
+  expect tab.texts(css("#readout")) == ["1 column of 280 px"]
+}
+
+test "the cursor follows a drag, and stays where it's let go" {
+  tab = open_tab("/")
+  width = tab.bounding_box(chart).width
+  tab.point_at(chart, width * 0.25, 50.0)
+  expect tab.value("Screen width") == "1600"
+
+  tab.pointer_down()
+  tab.point_at(chart, width * 0.5, 50.0)
+  tab.pointer_up()
+  tab.point_at(chart, width * 0.75, 50.0)
+  expect tab.texts(css("#readout")) == ["5 columns of 181 px"]
+}

@@ -1,0 +1,58 @@
+// The sketch and the sawtooth, with the controls that move along them.
+import icons { Icon }
+import ../state/cursor
+import ../state/work
+import ./sawtooth { Sawtooth }
+
+pub view Stage() {
+  <section class="panel stage">
+    <header>
+      <h2 id="readout">
+        "{cursor.layout.columns.with_noun("column", "columns")} of {cursor.layout.card} px"
+      </h2>
+      <Transport/>
+    </header>
+    <Sawtooth/>
+    <ul class="key">
+      <li style.--swatch="var(--cards)">"Card width, with the number of columns"</li>
+      if work.bands.any(band => band.value.has_sidebar) {
+        <li style.--swatch="var(--sidebar-ink)">"The same beside the sidebar"</li>
+      }
+    </ul>
+  </section>
+}
+
+view Transport() {
+  <div class="transport">
+    <label>
+      "Screen"
+      <span class="input">
+        <input
+          inputmode="numeric"
+          aria-label="Screen width"
+          value={cursor.screen}
+          on.change={cursor.go_to(value)}
+        />
+        "px"
+      </span>
+    </label>
+    <button
+      class="icon"
+      aria-label="Previous breakpoint"
+      data-tip="Previous breakpoint"
+      disabled={cursor.previous_breakpoint is none}
+      on.click={cursor.go_back()}
+    >
+      <Icon name={icons.chevron_left}/>
+    </button>
+    <button
+      class="icon"
+      aria-label="Next breakpoint"
+      data-tip="Next breakpoint"
+      disabled={cursor.next_breakpoint is none}
+      on.click={cursor.go_on()}
+    >
+      <Icon name={icons.chevron_right}/>
+    </button>
+  </div>
+}
