@@ -8,18 +8,38 @@
   --font-size: 15px;
   --font-heading: "Iowan Old Style", Charter, "Bitstream Charter", Georgia, serif;
 
-  --paper: light-dark(#f5f2ea, #151412);
-  --panel: light-dark(#fffefb, #1e1d1a);
-  --rule: light-dark(#e4dfd3, #36342e);
-  --cards: light-dark(#0f766e, #4fd1c0);
-  --sidebar-ink: light-dark(#6d4bc4, #b49cf5);
-  --spacing-ink: light-dark(#8a8374, #8f897c);
-  --caution: light-dark(#b45309, #f5b04c);
-  --images: light-dark(#be2f63, #f78fb3);
+  --paper: #f5f2ea;
+  --panel: #fffefb;
+  --rule: #e4dfd3;
+  --cards: #0f766e;
+  --sidebar-ink: #6d4bc4;
+  --spacing-ink: #8a8374;
+  --caution: #b45309;
+  --images: #be2f63;
+  --hatching: repeating-linear-gradient(
+    135deg, color-mix(in srgb, var(--caution) 30%, transparent) 0 2px, transparent 0 6px
+  );
+  --picture-lightness: 0.92;
+  --icon-lightness: 0.48;
+
+  background: var(--paper);
+
+  @media screen and (prefers-color-scheme: dark) {
+    --paper: #151412;
+    --panel: #1e1d1a;
+    --rule: #36342e;
+    --cards: #4fd1c0;
+    --sidebar-ink: #b49cf5;
+    --spacing-ink: #8f897c;
+    --caution: #f5b04c;
+    --images: #f78fb3;
+    --picture-lightness: 0.36;
+    --icon-lightness: 0.82;
+  }
 }
 
 body {
-  background: var(--paper);
+  background: none;
   font-variant-numeric: tabular-nums;
 }
 

@@ -59,7 +59,7 @@ svg {
   & b {
     position: absolute;
     bottom: 0.4rem;
-    left: 0.7rem;
+    right: 0.7rem;
     padding: 0 0.3rem;
     border-radius: 4px;
     background: color-mix(in srgb, var(--panel) 85%, transparent);
@@ -67,7 +67,7 @@ svg {
     white-space: nowrap;
   }
 
-  &.leftward b { right: 0.7rem; left: auto }
+  &.near-start b { right: auto; left: 0.7rem }
 }
 
 .handle {

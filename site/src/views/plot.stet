@@ -36,7 +36,7 @@ pub view Plot(label: Str, up: Axis, value: Int, marks: view(), labels: view()) {
       <div class="cursor" style.left="{@across.percent(cursor.screen)}%">
         <span
           class="dot"
-          class.leftward={@across.percent(cursor.screen) > 85.0}
+          class.near-start={@across.percent(cursor.screen) < 15.0}
           style.bottom="{up.percent(value)}%"
         >
           <b>"{value} px"</b>

@@ -3,15 +3,20 @@ import icons { Icon }
 import ../state/cursor
 import ../state/work
 import ./sawtooth { Sawtooth }
+import ./sketch { Sketch, Sum }
 
 pub view Stage() {
   <section class="panel stage">
     <header>
-      <h2 id="readout">
-        "{cursor.layout.columns.with_noun("column", "columns")} of {cursor.layout.card} px"
-      </h2>
+      <hgroup>
+        <h2 id="readout">
+          "{cursor.layout.columns.with_noun("column", "columns")} of {cursor.layout.card} px"
+        </h2>
+        <Sum layout={cursor.layout}/>
+      </hgroup>
       <Transport/>
     </header>
+    <Sketch/>
     <Sawtooth/>
     <ul class="key">
       <li style.--swatch="var(--cards)">"Card width, with the number of columns"</li>
@@ -33,7 +38,7 @@ view Transport() {
           value={cursor.screen}
           on.change={cursor.go_to(value)}
         />
-        "px"
+        <span>"px"</span>
       </span>
     </label>
     <button
