@@ -24,3 +24,22 @@ main {
   grid-template-columns: minmax(0, 1fr);
   gap: 1rem;
 }
+
+/* Where there's room, the controls stay beside whichever panel is being read. */
+@media (width >= 64rem) {
+  main {
+    grid-template-columns: 18.5rem minmax(0, 1fr);
+
+    & > :global(section) { grid-column: 2 }
+  }
+
+  .controls {
+    position: sticky;
+    top: 1rem;
+    z-index: 1;
+    grid-area: 1 / 1 / span 4;
+    align-self: start;
+    max-height: calc(100dvh - 2rem);
+    overflow-y: auto;
+  }
+}

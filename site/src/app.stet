@@ -1,4 +1,5 @@
 import widgets/tooltips
+import ./views/controls { Controls }
 import ./views/stage { Stage }
 
 view Page() {
@@ -11,6 +12,7 @@ view Page() {
     </header>
     <main>
       <Stage/>
+      <Controls class="controls"/>
     </main>
     <tooltips.Tooltips/>
   </div>

@@ -6,3 +6,5 @@ pub var design: Design = Measures {}
 
 pub live survey = Survey(@design)
 pub live bands = @survey.bands()
+
+pub fn set_design(next: Design) { @design = next }

@@ -58,16 +58,14 @@ svg {
 
   & b {
     position: absolute;
-    bottom: 0.4rem;
-    right: 0.7rem;
-    padding: 0 0.3rem;
-    border-radius: 4px;
-    background: color-mix(in srgb, var(--panel) 85%, transparent);
+    right: 0.6rem;
+    bottom: 0.8rem;
+    text-shadow: 0 0 3px var(--panel), 0 0 3px var(--panel), 0 0 3px var(--panel);
     color: var(--foreground);
     white-space: nowrap;
   }
 
-  &.near-start b { right: auto; left: 0.7rem }
+  &.near-start b { right: auto; left: 0.6rem }
 }
 
 .handle {

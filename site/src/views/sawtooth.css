@@ -30,5 +30,6 @@
   font-weight: 600;
   text-align: center;
 
-  @container (width < 0.8rem) { & span { display: none } }
+  @container (width < 0.45rem) { & span { display: none } }
+  @container (width < 0.95rem) { & .two-digits { display: none } }
 }

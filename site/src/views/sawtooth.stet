@@ -45,6 +45,6 @@ view ColumnCount(band: Band) {
   live left = plot.across.percent(band.from)
 
   <span class="count" style.left="{@left}%" style.width="{plot.across.percent(band.to) - @left}%">
-    <span>"{band.value.columns}"</span>
+    <span class.two-digits={band.value.columns >= 10}>"{band.value.columns}"</span>
   </span>
 }

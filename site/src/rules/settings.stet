@@ -1,0 +1,122 @@
+// Turns what's typed in the design's fields into a design.
+import ./design {
+  CardWidth, ColumnLimit, Conflict, Design, Measures, ProductCount, ScreenWidth, SidebarWidth,
+  Spacing,
+}
+
+// `low` and `high` are what can be typed. A slider stops at `usual_high`, to be easier to aim.
+pub table Setting | label: Str           | unit: Str | low: Int | high: Int | usual_high: Int {
+  min_card        | "Minimum card width" | "px"      | 40       | 2000      | 500
+  max_card        | "Maximum card width" | "px"      | 40       | 2000      | 500
+  gap             | "Gap"                | "px"      | 0        | 500       | 64
+  margin          | "Side margins"       | "px"      | 0        | 500       | 120
+  max_columns     | "Most columns"       | ""        | 1        | 40        | 16
+  products        | "Products"           | ""        | 1        | 500       | 100
+  sidebar_from    | "Appears at"         | "px"      | 200      | 7680      | 2000
+  sidebar_width   | "Sidebar width"      | "px"      | 40       | 1000      | 500
+  narrowest       | "Narrowest"          | "px"      | 200      | 7680      | 1200
+  widest          | "Widest"             | "px"      | 200      | 7680      | 3840
+}
+
+pub fn Setting.value_in(self, measures: Measures) -> Int {
+  match self {
+    :min_card => measures.min_card
+    :max_card => measures.max_card
+    :gap => measures.gap
+    :margin => measures.margin
+    :max_columns => measures.max_columns
+    :products => measures.products
+    :sidebar_from => measures.sidebar_from
+    :sidebar_width => measures.sidebar_width
+    :narrowest => measures.narrowest
+    :widest => measures.widest
+  }
+}
+
+// The measures with one setting changed, or none if the setting can't have that value.
+pub fn Setting.set(self, take measures: Measures, value: Int) -> Measures? {
+  claim (result is none) == (value < @low or value > @high)
+  claim if result is some(changed) {
+    changed.has_sidebar == (old measures).has_sidebar and every other: Setting {
+      other.value_in(changed) == if other == self { value } else { other.value_in(old measures) }
+    }
+  }
+
+  match self {
+    :min_card => measures.min_card = try CardWidth.of(value)
+    :max_card => measures.max_card = try CardWidth.of(value)
+    :gap => measures.gap = try Spacing.of(value)
+    :margin => measures.margin = try Spacing.of(value)
+    :max_columns => measures.max_columns = try ColumnLimit.of(value)
+    :products => measures.products = try ProductCount.of(value)
+    :sidebar_from => measures.sidebar_from = try ScreenWidth.of(value)
+    :sidebar_width => measures.sidebar_width = try SidebarWidth.of(value)
+    :narrowest => measures.narrowest = try ScreenWidth.of(value)
+    :widest => measures.widest = try ScreenWidth.of(value)
+  }
+
+  measures
+}
+
+// Reads a whole number, which may have "px" after it.
+pub fn read_whole(text: Str) -> Int? {
+  trimmed = text.trim()
+  (trimmed.strip_suffix("px") else trimmed).trim().to_int()
+}
+
+// What's in the fields but not yet in the design. Entries that conflict wait here together, so a
+// minimum can be raised past the maximum, and the maximum raised afterward.
+pub type Entries { typed: Map<Setting, Text> = Map(), has_sidebar: Bool? = none }
+
+pub fn Entries.new() -> Entries { Entries {} }
+
+pub fn Entries.enter(edit self, setting: Setting, text: Str) { @typed[setting] = text }
+
+// The sidebar's fields go away with it, so what was left in them does too.
+pub fn Entries.switch_sidebar(edit self, is_on: Bool) {
+  @has_sidebar = is_on
+  if not is_on {
+    @typed.retain((setting, _) => setting is not (:sidebar_from | :sidebar_width))
+  }
+}
+
+pub fn Entries.text(self, setting: Setting, design: Design) -> Text {
+  @typed.get(setting) else "{setting.value_in(design)}"
+}
+
+pub fn Entries.is_unreadable(self, setting: Setting) -> Bool {
+  text = @typed.get(setting) else return false
+  not (read_whole(text) is some(value) and setting.low <= value <= setting.high)
+}
+
+// The design with every readable entry in it.
+pub fn Entries.applied_to(self, design: Design) -> Measures {
+  var measures = Measures { ..design, has_sidebar: @has_sidebar else design.has_sidebar }
+  for setting, text in @typed {
+    value = read_whole(text) else continue
+    measures = setting.set(measures, value) else continue
+  }
+
+  measures
+}
+
+// Returns the new design, unless the entries conflict. Only unreadable ones are then left waiting.
+pub fn Entries.settle(edit self, design: Design) -> Design? {
+  settled = try Design.of(@applied_to(design))
+  unreadable = Setting.all.filter(setting => @is_unreadable(setting))
+  @typed.retain((setting, _) => unreadable.has(setting))
+  @has_sidebar = none
+  settled
+}
+
+pub fn explain(conflict: Conflict, measures: Measures) -> Text {
+  match conflict {
+    :cards_reversed =>
+      "The minimum card width, {measures.min_card} px, is over the maximum, {measures.max_card} px."
+    :range_reversed => "The narrowest screen has to be narrower than the widest."
+    :no_room(screen) => {
+      culprits = if measures.shows_sidebar(screen) { "sidebar and margins" } else { "margins" }
+      "On a screen of {screen} px, the {culprits} leave no room for a card."
+    }
+  }
+}

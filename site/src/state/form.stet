@@ -1,0 +1,52 @@
+// The design's fields. The page goes on showing the last design that worked while they're wrong.
+import ../rules/design { Design }
+import ../rules/settings { Entries, Setting }
+import ./work
+
+// The field that's being typed in, and how things stood before its first key.
+data Typing { setting: Setting, text: Text, entries: Entries, design: Design }
+
+pub var entries = Entries()
+var typing: Typing? = none
+
+pub live measures = @entries.applied_to(work.design)
+pub live conflict = @measures.conflict()
+
+pub fn text_in(setting: Setting) -> Text {
+  if @typing is some(typing) and typing.setting == setting { return typing.text }
+  @entries.text(setting, work.design)
+}
+
+// Each key starts again from before the first. Otherwise, a refused "1000" would leave the design
+// with the "100" that was typed on the way there.
+pub fn type_in(setting: Setting, text: Str) {
+  start = if @typing is some(typing) and typing.setting == setting {
+    copy typing
+  } else {
+    Typing { setting, text: "", entries: @entries, design: work.design }
+  }
+
+  @entries = start.entries
+  @entries.enter(setting, text)
+  settle(start.design)
+  @typing = Typing { ..start, text }
+}
+
+pub fn stop_typing() { @typing = none }
+
+pub fn set(setting: Setting, value: Int) {
+  @entries.enter(setting, "{value}")
+  settle(work.design)
+}
+
+pub fn switch_sidebar(is_on: Bool) {
+  @entries.switch_sidebar(is_on)
+  settle(work.design)
+}
+
+pub fn discard() { (@entries, @typing) = (Entries(), none) }
+
+fn settle(before: Design) {
+  @typing = none
+  work.set_design(@entries.settle(before) else before)
+}
