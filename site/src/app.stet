@@ -1,6 +1,7 @@
 import widgets/tooltips
 import ./views/controls { Controls }
 import ./views/stage { Stage }
+import ./views/warning_list { WarningList }
 
 view Page() {
   <div class="page">
@@ -13,6 +14,7 @@ view Page() {
     <main>
       <Stage/>
       <Controls class="controls"/>
+      <WarningList/>
     </main>
     <tooltips.Tooltips/>
   </div>

@@ -12,7 +12,7 @@ pub type Problem =
 
 pub type Warning = Run<Problem>
 
-pub fn warnings(survey: Survey) -> List<Warning> {
+pub fn warnings_for(survey: Survey) -> List<Warning> {
   squeezes(survey) + half_empty_rows(survey) + lost_columns(survey) + caps(survey)
 }
 

@@ -1,7 +1,7 @@
 import ./design { Design, Measures }
 
 fn found(design: Design) -> List<(Int, Int, Problem)> {
-  warnings(Survey(design)).map(warning => (warning.from, warning.to, warning.value))
+  warnings_for(Survey(design)).map(warning => (warning.from, warning.to, warning.value))
 }
 
 test "the usual design's warnings" {

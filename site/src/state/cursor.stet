@@ -14,6 +14,12 @@ pub fn go_to(width: Int) {
   @wanted = width.clamp(work.design.narrowest, work.design.widest)
 }
 
+// This is for a control further down the page, from which the sketch may be out of sight.
+pub fn show(width: Int) {
+  go_to(width)
+  Window.scroll_into_view("sketch")
+}
+
 pub fn go_back() { go_to(@previous_breakpoint else work.design.narrowest) }
 
 pub fn go_on() { go_to(@next_breakpoint else work.design.widest) }

@@ -47,6 +47,13 @@ pub view Plot(label: Str, up: Axis, value: Int, marks: view(), labels: view()) {
   </div>
 }
 
+// A label that's as wide as some of the screen axis.
+pub view Stretch(from: Int, to: Int, children: view(), ...span) {
+  live left = @across.percent(from)
+
+  <span style.left="{@left}%" style.width="{@across.percent(to) - @left}%" ...>children()</span>
+}
+
 // A box as wide as the screen axis, in which a press or a drag moves the cursor.
 pub view Scrubber(children: view(), ...div) {
   var is_dragging = false

@@ -33,3 +33,12 @@
   @container (width < 0.45rem) { & span { display: none } }
   @container (width < 0.95rem) { & .two-digits { display: none } }
 }
+
+.half-empty-mark {
+  position: absolute;
+  top: -1px;
+  min-width: 2px;
+  height: 100%;
+  background: var(--hatching);
+  mask: linear-gradient(#000, transparent 70%);
+}

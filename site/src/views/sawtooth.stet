@@ -3,7 +3,7 @@ import ../rules/survey { Band }
 import ../state/cursor
 import ../state/work
 import ./axis { Axis, around }
-import ./plot { Plot }
+import ./plot { Plot, Stretch }
 import ./traces
 
 live cards = work.survey.layouts.map(layout => layout.card)
@@ -15,6 +15,9 @@ pub view Sawtooth() {
       for band in work.bands key band.from { <Tooth band={band}/> }
     }
     view labels() {
+      for rows in work.half_empty_rows key rows.from {
+        <Stretch from={rows.from} to={rows.to} class="half-empty-mark"></Stretch>
+      }
       <Limit name="max" card={work.design.max_card}/>
       <Limit name="min" card={work.design.min_card}/>
       for band in work.bands key band.from { <ColumnCount band={band}/> }
@@ -42,9 +45,7 @@ view Limit(name: Str, card: Int) {
 }
 
 view ColumnCount(band: Band) {
-  live left = plot.across.percent(band.from)
-
-  <span class="count" style.left="{@left}%" style.width="{plot.across.percent(band.to) - @left}%">
+  <Stretch from={band.from} to={band.to} class="count">
     <span class.two-digits={band.value.columns >= 10}>"{band.value.columns}"</span>
-  </span>
+  </Stretch>
 }

@@ -2,6 +2,7 @@
 .desk {
   height: 16.5rem;
   margin-left: var(--gutter);
+  scroll-margin-top: 7rem;
   container-type: inline-size;
   border-radius: 8px;
   background: radial-gradient(var(--rule) 1px, transparent 1.5px) 0 0 / 14px 14px;

@@ -17,7 +17,12 @@ live widest_card = work.survey.with_widest_card().card
 pub view Sketch() {
   live layout = cursor.layout
 
-  <Scrubber class="desk" style.--widest={work.design.widest} style.--widest-card={@widest_card}>
+  <Scrubber
+    id="sketch"
+    class="desk"
+    style.--widest={work.design.widest}
+    style.--widest-card={@widest_card}
+  >
     <div
       class="window"
       role="img"

@@ -23,6 +23,9 @@ pub view Stage() {
       if work.bands.any(band => band.value.has_sidebar) {
         <li style.--swatch="var(--sidebar-ink)">"The same beside the sidebar"</li>
       }
+      if not work.half_empty_rows.is_empty() {
+        <li style.--swatch="var(--hatching)">"Half-empty last row"</li>
+      }
     </ul>
   </section>
 }

@@ -1,0 +1,71 @@
+import test_tabs { css, open_tab }
+
+with test_tabs
+
+const warning_parts = "#warnings li :is(b, .widths, small)"
+
+test "each warning says what happens, and at which widths" {
+  tab = open_tab("/")
+  expect tab.is_visible("All 2,241 widths from 320 to 2560 px were checked.")
+  expect tab.texts(css(warning_parts)) == [
+    "Half-empty last row",
+    "1496–1667 px",
+    "The last row has 3 of its 7 cards.",
+    "Half-empty last row",
+    "2012–2560 px",
+    "The last row has 4 of its 10 cards.",
+    "The sidebar takes a column",
+    "1024–1151 px",
+    "The grid drops from 5 columns to 4 as the sidebar appears.",
+    "Cards at the maximum",
+    "320–359 px",
+    "The margins take up the slack, and reach 40 px.",
+  ]
+}
+
+test "a sidebar that squeezes the cards is reported" {
+  tab = open_tab("/")
+  for (label, text) in [("Narrowest", "360"), ("Widest", "1100"), ("Sidebar width", "900")] {
+    tab.type(label, text)
+  }
+
+  expect tab.texts(css(warning_parts)) == [
+    "Cards under the minimum",
+    "1024–1100 px",
+    "Even one card doesn't fit, so it shrinks as far as 76 px.",
+    "The sidebar takes 4 columns",
+    "1024–1100 px",
+    "The grid drops from 5 columns to 1 as the sidebar appears.",
+  ]
+}
+
+test "a warning takes the cursor to where it begins" {
+  tab = open_tab("/")
+  tab.click(css("#warnings li:nth-child(3) button"))
+  expect tab.value("Screen width") == "1024"
+  expect tab.texts(css("#warnings .current b")) == ["The sidebar takes a column"]
+}
+
+test "an offered number of products clears the half-empty rows" {
+  tab = open_tab("/")
+  for (label, text) in [
+    ("Narrowest", "360"), ("Most columns", "4"), ("Widest", "1400"), ("Products", "15"),
+  ] {
+    tab.type(label, text)
+  }
+
+  expect tab.texts(css(".tidier button")) == ["12 products", "20 products"]
+  tab.click("20 products")
+  expect tab.value("Products") == "20" and tab.is_visible("Nothing to warn of at any width.")
+  expect tab.count(css(".half-empty-mark")) == 0
+}
+
+test "the chart is hatched over the widths that have a half-empty row" {
+  tab = open_tab("/")
+  chart = tab.bounding_box("Card width by screen width")
+  marks = tab.bounding_boxes(css(".half-empty-mark"))
+  expect marks
+      .flat_map(box => [box.x, box.x + box.width])
+      .map(x => ((x - chart.x) / chart.width * 2560.0).round())
+    == [1496.0, 1667.0, 2012.0, 2560.0]
+}
