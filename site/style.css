@@ -88,3 +88,7 @@ body {
     vertical-align: -1px;
   }
 }
+
+.panel tr { --row-background: var(--panel) }
+.panel tr:has([aria-current="true"]) { --row-background: color-mix(in srgb, var(--cards) 10%, var(--panel)) }
+.panel td { height: auto; padding-block: 0.3rem }

@@ -1,4 +1,5 @@
 import widgets/tooltips
+import ./views/breakpoints { Breakpoints }
 import ./views/controls { Controls }
 import ./views/stage { Stage }
 import ./views/warning_list { WarningList }
@@ -15,6 +16,7 @@ view Page() {
       <Stage/>
       <Controls class="controls"/>
       <WarningList/>
+      <Breakpoints/>
     </main>
     <tooltips.Tooltips/>
   </div>

@@ -22,7 +22,7 @@ test "the sketch has every product, and marks the last row's empty places" {
     == "A sketch of 4 rows, with 3 of 7 places filled in the last"
 
   go_to(tab, 1023)
-  expect tab.count(css(".hole")) == 1 and tab.count(css(".half-empty")) == 0
+  expect tab.count(css(".hole")) == 1 and tab.count(css(".window .half-empty")) == 0
   expect tab.count(css(".window .sidebar")) == 0
 
   go_to(tab, 1024)
