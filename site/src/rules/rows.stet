@@ -1,5 +1,5 @@
 // How the products fall into rows, and where that leaves the last one half empty.
-import ./design { ProductCount, most_products }
+import ./design { ColumnLimit, ProductCount, most_products }
 import ./layout { lay_out }
 import ./runs { Run, runs_of }
 import ./survey { Survey }
@@ -62,6 +62,22 @@ pub fn tidier_counts(survey: Survey) -> List<ProductCount> {
   if tidy.last_where(count => count < survey.design.products) is some(fewer) { nearest.push(fewer) }
   if tidy.first_where(count => count > survey.design.products) is some(more) { nearest.push(more) }
   nearest
+}
+
+// The highest limit on columns, up to the design's own, that leaves no last row half empty.
+pub fn tidier_limit(survey: Survey) -> ColumnLimit {
+  claim every layout in survey.layouts {
+    not is_half_empty(survey.design.products, min(layout.columns, result))
+  }
+
+  runs = column_runs(survey)
+  for limit in reverse 2..=survey.design.max_columns {
+    if not runs.any(run => is_half_empty(survey.design.products, min(run.value, limit))) {
+      return limit
+    }
+  }
+
+  1
 }
 
 fn tidy_counts(survey: Survey) -> List<ProductCount> {

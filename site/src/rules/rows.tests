@@ -21,3 +21,11 @@ test "the nearest tidy counts are offered" {
   expect tidier_counts(Survey(Measures { max_columns: 4, products: 5 })) == [8]
   expect tidier_counts(Survey(Measures { max_columns: 2, products: 500 })) == [498]
 }
+
+test "the highest tidy limit on columns is offered" {
+  expect tidier_limit(Survey(Measures {})) == 6
+  expect tidier_limit(Survey(Measures { products: 25 })) == 1
+
+  // Here there are seven columns or more, and six would leave the last row half empty too.
+  expect tidier_limit(Survey(Measures { narrowest: 1500, products: 15 })) == 5
+}

@@ -32,5 +32,5 @@ ul {
   & small { grid-column: 2 / -1; color: var(--muted-foreground) }
 }
 
-.tidier, .all-clear { display: flex; flex-wrap: wrap; align-items: center; gap: 0.5rem }
+.remedies, .all-clear { display: flex; flex-wrap: wrap; align-items: center; gap: 0.5rem }
 .all-clear { color: var(--cards) }

@@ -1,6 +1,6 @@
 // The design's warnings, each of which takes the cursor to where it begins.
 import icons { Icon }
-import ../rules/rows { tidier_counts }
+import ../rules/rows { tidier_counts, tidier_limit }
 import ../rules/warnings { Problem, Warning }
 import ../state/cursor
 import ../state/form
@@ -24,7 +24,7 @@ pub view WarningList() {
         for i, warning in work.warnings key i { <li><WarningButton warning={warning}/></li> }
       </ul>
     }
-    if not work.half_empty_rows.is_empty() { <TidierCounts/> }
+    if not work.half_empty_rows.is_empty() { <Remedies/> }
   </section>
 }
 
@@ -72,19 +72,19 @@ fn detail(problem: Problem) -> Text {
   }
 }
 
-view TidierCounts() {
+view Remedies() {
   live counts = tidier_counts(work.survey)
+  live limit = tidier_limit(work.survey)
 
-  <p class="tidier">
-    if @counts.is_empty() {
-      "No other number of products avoids that. Try fewer columns."
-    } else {
-      <span>"No last row is half empty with"</span>
-      for count in @counts {
-        <button class="small" on.click={form.set(:products, count)}>
-          {count.with_noun("product", "products")}
-        </button>
-      }
+  <p class="remedies">
+    <span>"No last row is half empty with any one of these:"</span>
+    for count in @counts {
+      <button class="small" on.click={form.set(:products, count)}>
+        {count.with_noun("product", "products")}
+      </button>
     }
+    <button class="small" on.click={form.set(:max_columns, @limit)}>
+      "At most {@limit.with_noun("column", "columns")}"
+    </button>
   </p>
 }

@@ -54,7 +54,7 @@ test "an offered number of products clears the half-empty rows" {
     tab.type(label, text)
   }
 
-  expect tab.texts(css(".tidier button")) == ["12 products", "20 products"]
+  expect tab.texts(css(".remedies button")) == ["12 products", "20 products", "At most 1 column"]
   tab.click("20 products")
   expect tab.value("Products") == "20" and tab.is_visible("Nothing to warn of at any width.")
   expect tab.count(css(".half-empty-mark")) == 0
@@ -68,4 +68,12 @@ test "the chart is hatched over the widths that have a half-empty row" {
       .flat_map(box => [box.x, box.x + box.width])
       .map(x => ((x - chart.x) / chart.width * 2560.0).round())
     == [1496.0, 1667.0, 2012.0, 2560.0]
+}
+
+test "the offered limit on columns clears the half-empty rows" {
+  tab = open_tab("/")
+  tab.click("At most 6 columns")
+  expect tab.value("Most columns") == "6"
+  expect tab.texts(css("#warnings li b"))
+    == ["The sidebar takes a column", "Cards at the maximum", "Cards at the maximum"]
 }
