@@ -1,6 +1,7 @@
 import widgets/tooltips
 import ./views/breakpoints { Breakpoints }
 import ./views/controls { Controls }
+import ./views/images { Images }
 import ./views/stage { Stage }
 import ./views/warning_list { WarningList }
 
@@ -17,6 +18,7 @@ view Page() {
       <Controls class="controls"/>
       <WarningList/>
       <Breakpoints/>
+      <Images/>
     </main>
     <tooltips.Tooltips/>
   </div>

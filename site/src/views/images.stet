@@ -1,0 +1,89 @@
+// The chosen image widths, and what each further one would save.
+import icons { Icon }
+import ../rules/chooser { ImageWidth }
+import ../rules/plan { Budget, most_images }
+import ../rules/screens { density_text }
+import ../rules/tally { share, visits_to }
+import ../state/work
+import ./words { percent_text }
+
+pub view Images() {
+  <section class="panel" id="images">
+    <header>
+      <hgroup>
+        <h2>{headline()}</h2>
+        <p>{verdict()}</p>
+      </hgroup>
+    </header>
+    <div class="halves">
+      <Budgets/>
+      <Sizes/>
+    </div>
+  </section>
+}
+
+fn headline() -> Text {
+  "Export images at {work.images.map(image => "{image}").join(", ")} px"
+}
+
+fn verdict() -> Text {
+  if work.visits == 0 {
+    return "No visits are expected inside the range, so there's no waste to cut."
+  }
+
+  wasted = percent_text(work.tally.wasted_share())
+  if work.images.size < work.budget {
+    return "These waste {wasted} of the pixels sent, so there's no need for {work.budget}."
+  }
+
+  "{wasted} of the pixels sent are wasted, the least possible with {work.budget.with_noun("width", "widths")} and no blurry card."
+}
+
+view Budgets() {
+  <div class="half">
+    <h3 id="budgets-title">"How many widths will you export?"</h3>
+    <div class="budgets" role="group" aria-labelledby="budgets-title">
+      for budget in 1..=most_images { <BudgetBar budget={budget}/> }
+    </div>
+    <small class="muted">"Each bar is the least waste with that many."</small>
+  </div>
+}
+
+view BudgetBar(budget: Budget) {
+  live wasted = work.tallies[budget - 1].wasted_share()
+
+  <button
+    class="plain budget"
+    aria-label="{budget.with_noun("width", "widths")}, {percent_text(@wasted)} wasted"
+    aria-pressed={budget == work.budget}
+    on.click={work.set_budget(budget)}
+  >
+    <small>{percent_text(@wasted)}</small>
+    <span class="bar" style.--wasted={@wasted}></span>
+    <b>"{budget}"</b>
+  </button>
+}
+
+view Sizes() {
+  live widest = work.survey.with_widest_card()
+
+  <div class="half">
+    <h3>"The images, and the visits that get each"</h3>
+    <ol class="sizes">
+      for i, image in work.images key i { <Sample image={image}/> }
+    </ol>
+    <small class="muted" id="ceiling">
+      "The largest keeps the widest card sharp. That's {@widest.card} px, on a screen of {@widest.screen} px, at up to {density_text(work.top_density)}×."
+    </small>
+  </div>
+}
+
+view Sample(image: ImageWidth) {
+  live visits = visits_to(image, work.images, work.design, work.screens)
+
+  <li style.--size={share(image, work.images.max() else image)}>
+    <span class="picture"><Icon name={icons.armchair}/></span>
+    <b>"{image}"</b>
+    <small>{percent_text(share(@visits, work.visits))}</small>
+  </li>
+}
