@@ -5,6 +5,7 @@ import ../rules/plan { Budget, most_images }
 import ../rules/screens { density_text }
 import ../rules/tally { share, visits_to }
 import ../state/work
+import ./image_chart { ImageChart }
 import ./words { percent_text }
 
 pub view Images() {
@@ -19,6 +20,7 @@ pub view Images() {
       <Budgets/>
       <Sizes/>
     </div>
+    <ImageChart/>
   </section>
 }
 
