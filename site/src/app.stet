@@ -3,15 +3,17 @@ import ./views/breakpoints { Breakpoints }
 import ./views/controls { Controls }
 import ./views/images { Images }
 import ./views/stage { Stage }
+import ./views/toolbar { Toolbar }
 import ./views/warning_list { WarningList }
 
 view Page() {
-  <div class="page">
+  <div class="page" on.keydown={toolbar.hear_key(event)}>
     <header>
       <hgroup>
         <h1>"Cards at Every Width"</h1>
         <p>"Find where a product grid gains a column, and the few image sizes that waste least."</p>
       </hgroup>
+      <Toolbar/>
     </header>
     <main>
       <Stage/>

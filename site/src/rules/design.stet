@@ -1,4 +1,5 @@
 // What a designer decides about the grid. Every length is in whole CSS pixels.
+import json { Json }
 
 pub const widest_possible = 7680  // This is an 8K monitor with no scaling.
 pub const most_products = 500
@@ -24,6 +25,8 @@ pub data Measures {
   narrowest: ScreenWidth = 320,
   widest: ScreenWidth = 2560,
 }
+
+pub Measures is Json
 
 pub type Conflict = cards_reversed | range_reversed | no_room(screen: Int)
 

@@ -1,6 +1,7 @@
 // The screens that visitors are expected to have.
+import json { Json }
 import ./chooser { ImageWidth, Visits }
-import ./design { CardWidth, ScreenWidth }
+import ./design { ScreenWidth }
 
 pub const most_screens = 200
 
@@ -10,6 +11,7 @@ pub type Density = Int where 500 <= it <= 5000
 pub const plain_density: Density = 1000
 
 pub data Screen { name: Text, width: ScreenWidth, density: Density, visits: Visits }
+pub Screen is Json
 
 // The narrowest image that has a pixel for each of the card's device pixels.
 pub fn need(card: Int, density: Density) -> ImageWidth {

@@ -1,6 +1,7 @@
 // The design's fields. The page goes on showing the last design that worked while they're wrong.
 import ../rules/design { Design }
 import ../rules/settings { Entries, Setting }
+import ./store
 import ./work
 
 // The field that's being typed in, and how things stood before its first key.
@@ -32,21 +33,35 @@ pub fn type_in(setting: Setting, text: Str) {
   @typing = Typing { ..start, text }
 }
 
-pub fn stop_typing() { @typing = none }
-
-pub fn set(setting: Setting, value: Int) {
+// A slider or an arrow key calls this for each value that it passes through.
+pub fn slide(setting: Setting, value: Int) {
   @entries.enter(setting, "{value}")
   settle(work.design)
 }
 
+// A field has been left, or a slider let go.
+pub fn finish() {
+  @typing = none
+  store.end_gesture()
+}
+
+pub fn set(setting: Setting, value: Int) {
+  finish()
+  slide(setting, value)
+  finish()
+}
+
 pub fn switch_sidebar(is_on: Bool) {
+  finish()
   @entries.switch_sidebar(is_on)
   settle(work.design)
+  finish()
 }
 
 pub fn discard() { (@entries, @typing) = (Entries(), none) }
 
 fn settle(before: Design) {
   @typing = none
-  work.set_design(@entries.settle(before) else before)
+  next = @entries.settle(before) else before
+  store.adjust(project => project.design = next)
 }

@@ -1,15 +1,13 @@
 // The design and the audience that are being worked on, and what follows from them.
-import ../rules/audiences { Audience }
-import ../rules/design { Design, Measures }
-import ../rules/plan { Budget, best_plans, counted, sharpest }
-import ../rules/screens { Screen }
+import ../rules/plan { best_plans, counted, sharpest }
 import ../rules/survey { Survey }
 import ../rules/tally { tally_of }
 import ../rules/warnings { warnings_for }
+import ./store
 
-pub var design: Design = Measures {}
-pub var screens: List<Screen> = Audience.mixed.screens()
-pub var budget: Budget = 4
+pub live design = store.current.design
+pub live screens = store.current.screens
+pub live budget = store.current.budget
 
 pub live survey = Survey(@design)
 pub live bands = @survey.bands()
@@ -28,7 +26,3 @@ pub live tallies =
 
 pub live images = @plans[@budget - 1]
 pub live tally = @tallies[@budget - 1]
-
-pub fn set_design(next: Design) { @design = next }
-
-pub fn set_budget(next: Budget) { @budget = next }

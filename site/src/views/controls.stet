@@ -57,7 +57,7 @@ view Field(setting: Setting) {
         aria-describedby={if @is_wrong { "problem-{setting.name}" }}
         value={form.text_in(setting)}
         on.input={form.type_in(setting, value)}
-        on.blur={form.stop_typing()}
+        on.blur={form.finish()}
         on.keydown.up.prevent={nudge(setting, 1)}
         on.keydown.down.prevent={nudge(setting, -1)}
       />
@@ -71,7 +71,8 @@ view Field(setting: Setting) {
       min={setting.low}
       max={setting.usual_high}
       value={setting.value_in(form.measures)}
-      on.input={form.set(setting, value)}
+      on.input={form.slide(setting, value)}
+      on.change={form.finish()}
     />
     if @is_wrong {
       <small id="problem-{setting.name}" class="danger">
@@ -82,7 +83,7 @@ view Field(setting: Setting) {
 }
 
 fn nudge(setting: Setting, by: Int) {
-  form.set(setting, (setting.value_in(form.measures) + by).clamp(setting.low, setting.high))
+  form.slide(setting, (setting.value_in(form.measures) + by).clamp(setting.low, setting.high))
 }
 
 view ConflictNotice() {

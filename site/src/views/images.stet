@@ -4,6 +4,7 @@ import ../rules/chooser { ImageWidth }
 import ../rules/plan { Budget, most_images }
 import ../rules/screens { density_text }
 import ../rules/tally { share, visits_to }
+import ../state/store
 import ../state/work
 import ./image_chart { ImageChart }
 import ./words { percent_text }
@@ -58,7 +59,7 @@ view BudgetBar(budget: Budget) {
     class="plain budget"
     aria-label="{budget.with_noun("width", "widths")}, {percent_text(@wasted)} wasted"
     aria-pressed={budget == work.budget}
-    on.click={work.set_budget(budget)}
+    on.click={store.change(project => project.budget = budget)}
   >
     <small>{percent_text(@wasted)}</small>
     <span class="bar" style.--wasted={@wasted}></span>

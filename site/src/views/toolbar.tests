@@ -1,0 +1,78 @@
+import test_tabs { css, open_tab }
+
+with test_tabs
+
+test "the project is still there after a reload" {
+  tab = open_tab("/")
+  tab.type("Gap", "0")
+  tab.click(css(".budget:nth-child(2)"))
+  tab.reload()
+  expect tab.value("Gap") == "0" and tab.count(css(".sizes li")) == 2
+}
+
+test "all that's typed in a field is one step to undo and redo" {
+  tab = open_tab("/")
+  expect tab.is_disabled("Undo")
+  tab.type("Products", "120")
+  tab.type("Gap", "24")
+
+  tab.click("Undo")
+  expect (tab.value("Products"), tab.value("Gap")) == ("120", "16")
+  tab.press("ctrl+z")
+  expect tab.value("Products") == "24" and tab.is_disabled("Undo")
+  tab.click("Redo")
+  expect (tab.value("Products"), tab.value("Gap")) == ("120", "16")
+
+  tab.type("Side margins", "8")
+  expect tab.is_disabled("Redo")
+}
+
+test "each drag of a slider is a step" {
+  tab = open_tab("/")
+  tab.type("Gap slider", "20")
+  tab.type("Side margins slider", "30")
+  tab.click("Undo")
+  expect (tab.value("Gap"), tab.value("Side margins")) == ("20", "16")
+}
+
+test "an entry that's refused leaves nothing to undo" {
+  tab = open_tab("/")
+  tab.type("Side margins", "1000")
+  tab.press("tab")
+  expect tab.is_disabled("Undo")
+}
+
+test "starting over clears a bad entry too, and can be undone" {
+  tab = open_tab("/")
+  tab.type("Gap", "4")
+  tab.type("Minimum card width", "900")
+  tab.click("Start over")
+  expect (tab.value("Gap"), tab.value("Minimum card width")) == ("16", "156")
+  tab.click("Undo")
+  expect tab.value("Gap") == "4"
+}
+
+test "two tabs share the project, and neither can undo the other's work" {
+  first = open_tab("/")
+  second = open_tab("/")
+  first.type("Gap", "4")
+  second.type("Products", "30")
+  expect first.value("Products") == "30" and first.is_disabled("Undo")
+
+  first.type("Gap", "8")
+  expect (second.value("Gap"), second.value("Products")) == ("8", "30")
+}
+
+test "a saved design that can't be laid out is ignored" {
+  tab = open_tab("/")
+  tab.store(:local, "project", `{"design": {"margin": 400}}`)
+  tab.reload()
+  expect tab.value("Side margins") == "16"
+}
+
+test "the page still works when nothing can be saved" {
+  tab = open_tab("/")
+  tab.set_storage_full(true)
+  tab.type("Gap", "0")
+  expect tab.texts(css("#readout")) == ["8 columns of 163 px"]
+}
