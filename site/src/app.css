@@ -37,7 +37,7 @@ main {
     position: sticky;
     top: 1rem;
     z-index: 1;
-    grid-area: 1 / 1 / span 4;
+    grid-area: 1 / 1 / span 6;
     align-self: start;
     max-height: calc(100dvh - 2rem);
     overflow-y: auto;

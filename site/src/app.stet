@@ -1,7 +1,9 @@
+import widgets/toasts
 import widgets/tooltips
 import ./views/breakpoints { Breakpoints }
 import ./views/controls { Controls }
 import ./views/images { Images }
+import ./views/screen_table { ScreenTable }
 import ./views/stage { Stage }
 import ./views/toolbar { Toolbar }
 import ./views/warning_list { WarningList }
@@ -21,7 +23,9 @@ view Page() {
       <WarningList/>
       <Breakpoints/>
       <Images/>
+      <ScreenTable/>
     </main>
+    <toasts.ToastList/>
     <tooltips.Tooltips/>
   </div>
 }

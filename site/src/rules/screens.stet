@@ -1,4 +1,5 @@
 // The screens that visitors are expected to have.
+import fields
 import json { Json }
 import ./chooser { ImageWidth, Visits }
 import ./design { ScreenWidth }
@@ -12,6 +13,7 @@ pub const plain_density: Density = 1000
 
 pub data Screen { name: Text, width: ScreenWidth, density: Density, visits: Visits }
 pub Screen is Json
+pub Screen is fields.Fields
 
 // The narrowest image that has a pixel for each of the card's device pixels.
 pub fn need(card: Int, density: Density) -> ImageWidth {

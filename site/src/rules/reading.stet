@@ -1,0 +1,33 @@
+// Reads the figures of an expected screen, as they're typed or as an analytics report has them.
+import ./chooser { Visits }
+import ./design { ScreenWidth }
+import ./screens { Density }
+import ./settings { read_whole }
+
+pub table Unreadable | advice: Str {
+  width              | "A screen's width has to be a whole number from 200 to 7680."
+  density            | "A density has to be a number from 0.5 to 5, such as 2 or 2.625."
+  visits             | "Visits have to be a whole number from 0 to 100,000,000."
+}
+
+// Of a size such as "390x844", only the width matters.
+pub fn read_width(text: Str) -> ScreenWidth {
+  (width, _) = text.replace("×", "x").replace("px", "").cut('x')
+  ScreenWidth.of(read_whole(width) else fail Unreadable.width) else fail Unreadable.width
+}
+
+// Browsers report 1.1 as 1.100000023841858, so this rounds to the nearest thousandth.
+pub fn read_density(text: Str) -> Density {
+  plain = text.replace("×", "").replace("x", "").replace(",", ".").trim()
+  number = plain.to_float() else fail Unreadable.density
+  thousandths = (number * 1000.0).round().to_int() else fail Unreadable.density
+  Density.of(thousandths) else fail Unreadable.density
+}
+
+// A comma is only taken where it marks thousands, so that "1,5" isn't read as 15.
+pub fn read_visits(text: Str) -> Visits {
+  groups = text.trim().split(',').list()
+  if groups[1..].any(group => group.size != 3) { fail Unreadable.visits }
+
+  Visits.of(groups.join("").to_int() else fail Unreadable.visits) else fail Unreadable.visits
+}

@@ -1,0 +1,27 @@
+test "widths" {
+  for text in ["390", " 390 px", "390x844", "390 × 844"] { expect read_width(text) == 390 }
+  for text in ["", "199", "7681", "390.5", "x844"] {
+    expect read_width(text) fails Unreadable.width
+  }
+}
+
+test "densities" {
+  for text in ["2.625", "2,625", "2.625×", " 2.625 x", "2.62500001"] {
+    expect read_density(text) == 2625
+  }
+
+  for text in ["", "0.4", "5.001", "nan", "1e400", "two"] {
+    expect read_density(text) fails Unreadable.density
+  }
+}
+
+test "visits" {
+  for text in ["12500", " 12,500 "] { expect read_visits(text) == 12_500 }
+  for text in ["", "-1", "1,5", "12.500", "100,000,001"] {
+    expect read_visits(text) fails Unreadable.visits
+  }
+}
+
+test "a density reads back as it's printed" (density: Density) {
+  expect read_density(screens.density_text(density)) == density
+}

@@ -1,0 +1,82 @@
+import test_tabs { BrowserTab, css, open_tab }
+import ./steps { enter }
+
+with test_tabs
+
+// What the screen in a row needs, gets and wastes.
+fn figures(tab: BrowserTab, row: Int) -> List<Text> {
+  [5, 6, 7].flat_map(
+    column => tab.texts(css("#screens tbody tr:nth-child({row}) > :nth-child({column})"))
+  )
+}
+
+test "each screen has its need, its image and its waste" {
+  tab = open_tab("/")
+  expect tab.is_visible("10,000 visits from 14 screens.")
+  expect ["width", "density", "visits"].map(cell => tab.value("Pixel {cell}"))
+    == ["412", "2.625×", "900"]
+  expect figures(tab, 6) == ["478 px", "573 px", "30.4%"]
+  expect figures(tab, 14) == ["210 px", "210 px", "0%"]
+}
+
+test "a screen with many more visits gets an image of its own" {
+  tab = open_tab("/")
+  enter(tab, "Pixel visits", "1,000,000")
+  expect tab.is_visible("1,009,100 visits from 14 screens.")
+  expect figures(tab, 6) == ["478 px", "478 px", "0%"]
+}
+
+test "a sharper screen raises the largest image, even with no visits" {
+  tab = open_tab("/")
+  enter(tab, "iPad visits", "0")
+  enter(tab, "iPad density", "4")
+  expect tab.texts(css(".sizes b")).last() == "1120"
+}
+
+test "a screen outside the range is left out, and the page says so" {
+  tab = open_tab("/")
+  enter(tab, "Small phone width", "280")
+  expect figures(tab, 1) == ["Out of range", "", ""]
+  expect tab.is_visible("9,900 visits from 13 screens. That leaves out 1 outside 320–2560 px.")
+}
+
+test "an entry that can't be read is put back, with the reason" {
+  tab = open_tab("/")
+  enter(tab, "Pixel density", "lots")
+  expect tab.value("Pixel density") == "2.625×" and tab.is_disabled("Undo")
+  expect tab.has_text(
+    css(".toast"),
+    "“lots” wasn't kept. A density has to be a number from 0.5 to 5",
+  )
+}
+
+test "a screen is added at the cursor, and a removal can be undone" {
+  tab = open_tab("/")
+  tab.click("Add a screen")
+  expect tab.is_focused("New screen name") and tab.value("New screen width") == "1600"
+
+  tab.click("Remove Pixel")
+  expect tab.is_visible("9,200 visits from 14 screens.")
+  tab.click("Undo")
+  expect tab.is_visible("10,100 visits from 15 screens.")
+}
+
+test "an edit goes to the right screen when the table is sorted" {
+  tab = open_tab("/")
+  tab.click(css("#screens th button", text: "Needs"))
+  expect figures(tab, 1)[0] == "163 px"
+  enter(tab, "Small laptop density", "2")
+  expect tab.value("Small laptop density") == "2×" and tab.value("Small phone width") == "320"
+  expect figures(tab, 1)[0] == "164 px"
+}
+
+test "an example replaces the screens, and they can all be removed" {
+  tab = open_tab("/")
+  tab.click("Mostly desks")
+  expect tab.texts(css("#screens [aria-pressed=true]")) == ["Mostly desks"]
+  expect tab.is_visible("10,000 visits from 10 screens.")
+
+  for _ in 0..10 { tab.click(css("#screens tbody tr:first-child button")) }
+  expect tab.is_visible("Add a screen, or pick an example.")
+  expect tab.texts(css(".sizes b")) == ["280"]
+}
