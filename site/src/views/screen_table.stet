@@ -9,6 +9,7 @@ import ../rules/screens { Screen, density_text, most_screens }
 import ../rules/tally { share }
 import ../state/audience { Cell }
 import ../state/work
+import ./paste { PasteButton }
 import ./words { percent_text }
 
 // The last three are none for a screen that's outside the range.
@@ -71,6 +72,7 @@ pub view ScreenTable() {
       <button disabled={audience.is_full} on.click={add_screen()}>
         <Icon name={icons.plus}/>"Add a screen"
       </button>
+      <PasteButton/>
     </div>
   </section>
 }

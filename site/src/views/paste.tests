@@ -1,0 +1,36 @@
+import test_tabs { css, open_tab }
+
+with test_tabs
+
+test "a pasted report replaces the screens, and can be undone" {
+  tab = open_tab("/")
+  tab.click("Paste from analytics")
+  tab.paste("Screens", "390, 3, 50\nMonitor, 1920, 1, 25")
+  tab.click("Replace the screens")
+  expect tab.is_visible("75 visits from 2 screens.") and tab.value("Monitor width") == "1920"
+  expect tab.texts(css(".sizes b")) == ["164", "513", "840"]
+
+  tab.click("Undo")
+  expect tab.is_visible("10,000 visits from 14 screens.")
+}
+
+test "a bad line changes nothing, and the text is kept to be mended" {
+  tab = open_tab("/")
+  tab.click("Paste from analytics")
+  tab.paste("Screens", "390, 3, 50\n1920, 1")
+  tab.click("Replace the screens")
+  expect tab.is_visible("Line 2: It needs a width, a density and a number of visits.")
+
+  tab.press("escape")
+  expect tab.is_visible("10,000 visits from 14 screens.")
+  tab.click("Paste from analytics")
+  expect tab.value("Screens") == "390, 3, 50\n1920, 1"
+}
+
+test "no screen can be added to a full list" {
+  tab = open_tab("/")
+  tab.click("Paste from analytics")
+  tab.paste("Screens", "390, 3, 1\n".repeat(200))
+  tab.click("Replace the screens")
+  expect tab.is_visible("200 visits from 200 screens.") and tab.is_disabled("Add a screen")
+}
