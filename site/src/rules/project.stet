@@ -11,6 +11,7 @@ pub data Project {
   design: Design = Measures {},
   screens: Screens = Audience.mixed.screens(),
   budget: Budget = 4,
+  own_widths: Text = "300, 600, 900",
 }
 
 pub Project is Json

@@ -1,5 +1,5 @@
-// Reads the figures of an expected screen, as they're typed or as an analytics report has them.
-import ./chooser { Visits }
+// Reads screens' and images' figures, as they're typed or as an analytics report has them.
+import ./chooser { ImageWidth, Visits }
 import ./design { ScreenWidth }
 import ./screens { Density }
 import ./settings { read_whole }
@@ -30,4 +30,14 @@ pub fn read_visits(text: Str) -> Visits {
   if groups[1..].any(group => group.size != 3) { fail Unreadable.visits }
 
   Visits.of(groups.join("").to_int() else fail Unreadable.visits) else fail Unreadable.visits
+}
+
+// Reads a list such as "320, 640 960w", and returns its widths from the smallest up.
+pub fn read_image_widths(text: Str) -> List<ImageWidth>? {
+  var widths = List<ImageWidth>()
+  for word in text.replace(",", " ").replace("px", " ").words() {
+    widths.push(try ImageWidth.of(try (word.strip_suffix("w") else word).to_int()))
+  }
+
+  if widths.is_empty() { none } else { widths.sorted() }
 }

@@ -25,3 +25,6 @@ test "visits" {
 test "a density reads back as it's printed" (density: Density) {
   expect read_density(screens.density_text(density)) == density
 }
+
+expect read_image_widths("960w,320 px  640") == [320, 640, 960]
+expect ["", " , ", "320, big", "0", "10001"].all(text => read_image_widths(text) is none)

@@ -6,6 +6,7 @@ import ../rules/screens { density_text }
 import ../rules/tally { share, visits_to }
 import ../state/store
 import ../state/work
+import ./comparison { Comparison }
 import ./image_chart { ImageChart }
 import ./words { percent_text }
 
@@ -22,6 +23,7 @@ pub view Images() {
       <Sizes/>
     </div>
     <ImageChart/>
+    <Comparison/>
   </section>
 }
 

@@ -1,0 +1,53 @@
+// Sets the chosen widths beside those that someone already uses.
+import ../rules/chooser { ImageWidth }
+import ../rules/plan { ceiling }
+import ../rules/reading { read_image_widths }
+import ../rules/screens { density_text }
+import ../rules/tally { Tally, share, tally_of }
+import ../state/store
+import ../state/work
+import ./words { percent_text }
+
+pub view Comparison() {
+  live typed = store.current.own_widths
+
+  <div class="comparison">
+    <label>
+      "Compare with the widths you use now"
+      <input
+        autocomplete="off"
+        value={@typed}
+        on.input={store.adjust(project => project.own_widths = copy value)}
+        on.blur={store.end_gesture()}
+      />
+    </label>
+    <p id="comparison" role="status">
+      if read_image_widths(@typed) is some(own) {
+        {compare(own)}
+      } else {
+        "Enter whole numbers from 1 to 10000, with commas or spaces between them."
+      }
+    </p>
+  </div>
+}
+
+fn compare(own: [ImageWidth]) -> Text {
+  needed = ceiling(work.survey, work.screens)
+  if not own.any(image => image >= needed) {
+    return "Some cards would be blurry. The widest needs {needed} px at {density_text(work.top_density)}×, and none of yours is that wide."
+  }
+
+  tally = tally_of(own, work.design, work.screens) else panic("the ceiling serves every screen")
+  "Yours waste {percent_text(tally.wasted_share())}. {saving_over(tally)}"
+}
+
+fn saving_over(own: Tally) -> Text {
+  saved = own.sent() - work.tally.sent()
+  difference = percent_text(share(saved.abs(), own.sent()))
+  if saved > 0 { return "The chosen widths send {difference} fewer pixels." }
+  if saved < 0 {
+    return "The chosen widths send {difference} more pixels, since there are fewer of them."
+  }
+
+  "The chosen widths do no better."
+}
