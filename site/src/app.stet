@@ -2,6 +2,7 @@ import widgets/toasts
 import widgets/tooltips
 import ./views/breakpoints { Breakpoints }
 import ./views/controls { Controls }
+import ./views/handoff { Handoff }
 import ./views/images { Images }
 import ./views/screen_table { ScreenTable }
 import ./views/stage { Stage }
@@ -24,6 +25,7 @@ view Page() {
       <Breakpoints/>
       <Images/>
       <ScreenTable/>
+      <Handoff/>
     </main>
     <toasts.ToastList/>
     <tooltips.Tooltips/>

@@ -1,0 +1,82 @@
+// The CSS and HTML that put a design and its images on a real page.
+import ./chooser { ImageWidth }
+import ./design { Design }
+import ./survey { Band, Survey }
+
+// The width of everything in a band's rows but the cards, with the margins at their least.
+fn overhead(design: Design, band: Band) -> Int {
+  sidebar = if band.value.has_sidebar { design.sidebar_width + design.gap } else { 0 }
+  2 * design.margin + sidebar + (band.value.columns - 1) * design.gap
+}
+
+// Each band has a media query. A grid that used `auto-fill` would give cards fractions of a pixel.
+pub fn style_sheet(survey: Survey) -> Text {
+  design = survey.design
+  bands = survey.bands()
+  var css = base_rules(design, bands[0])
+  for band in bands[1..] {
+    css.add("\n@media (min-width: {band.from}px) \{ .shop \{ {variables(design, band)} } }")
+  }
+
+  if bands.first_where(band => band.value.has_sidebar) is some(first) {
+    css.add("\n\n" + sidebar_rules(design, is_always_shown: first.from == design.narrowest))
+  }
+
+  css
+}
+
+fn variables(design: Design, band: Band) -> Text {
+  "--columns: {band.value.columns}; --overhead: {overhead(design, band)}px;"
+}
+
+fn base_rules(design: Design, first: Band) -> Text {
+  """
+    .shop \{
+      {variables(design, first)}
+      --room: calc(100vw + 0.01px - var(--overhead)); /* 100vw can come out a hair short. */
+      --card: min({design.max_card}px, round(down, var(--room) / var(--columns), 1px));
+      --spare: calc(100% - var(--overhead) - var(--columns) * var(--card));
+      display: flex;
+      gap: {design.gap}px;
+      margin-left: calc({design.margin}px + round(down, var(--spare) / 2, 1px));
+    }
+    .cards \{ display: grid; grid-template-columns: repeat(var(--columns), var(--card)); gap: {design.gap}px; }
+    .cards img \{ width: 100%; height: auto; }
+
+    """
+}
+
+fn sidebar_rules(design: Design, is_always_shown: Bool = false) -> Text {
+  shown = ".sidebar \{ flex: none; box-sizing: border-box; width: {design.sidebar_width}px; }"
+  if is_always_shown { return shown }
+  "{shown}\n@media (width < {design.sidebar_from}px) \{ .sidebar \{ display: none; } }"
+}
+
+// A browser that knows `auto` measures the card itself. Any other uses the formulas after it, which
+// can be up to a pixel over the card's width, but are never under it.
+pub fn markup(survey: Survey, images: [ImageWidth]) -> Text {
+  design = survey.design
+  largest = images.max() else panic("a plan has an image")
+  sources = images.map(image => "product-{image}.jpg {image}w")
+  sizes = ["auto"] + survey.bands().reversed().map(band => size_in(design, band))
+  sidebar = if survey.layouts.any(layout => layout.has_sidebar()) {
+    "\n  <aside class=\"sidebar\"></aside>"
+  } else {
+    ""
+  }
+
+  """
+    <div class="shop">{sidebar}
+      <div class="cards">
+        <img alt="" loading="lazy" src="product-{largest}.jpg" width="{largest}" height="{largest}"
+          srcset="{sources.join(",\n        ")}"
+          sizes="{sizes.join(",\n        ")}">
+      </div>
+    </div>
+    """
+}
+
+fn size_in(design: Design, band: Band) -> Text {
+  size = "min({design.max_card}px, (100vw - {overhead(design, band)}px) / {band.value.columns})"
+  if band.from == design.narrowest { size } else { "(min-width: {band.from}px) {size}" }
+}

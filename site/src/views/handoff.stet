@@ -1,0 +1,46 @@
+// The code to hand to a developer.
+import extra/code_view
+import widgets/tabs
+import ../rules/snippets { markup, style_sheet }
+import ../state/work
+
+table Language | label: Str {
+  css          | "CSS"
+  html         | "HTML"
+}
+
+pub view Handoff() {
+  var language = Language.css
+
+  <section class="panel" id="code">
+    <header>
+      <hgroup>
+        <h2>"Take the code"</h2>
+        <p>"It expects a body with no margin, and lays the cards out to the same pixel."</p>
+      </hgroup>
+      <tabs.Tabs
+        id="language"
+        aria-label="Language"
+        items={Language.all}
+        selected={@language}
+        on.select={@language = value}
+      >
+        view label(choice) { {choice.label} }
+      </tabs.Tabs>
+    </header>
+    <tabs.Panel id="language">
+      match @language {
+        :css => <code_view.Code
+          text={style_sheet(work.survey)}
+          title="shop.css"
+          line_numbers={false}
+        />
+        :html => <code_view.Code
+          text={markup(work.survey, work.images)}
+          title="shop.html"
+          line_numbers={false}
+        />
+      }
+    </tabs.Panel>
+  </section>
+}
