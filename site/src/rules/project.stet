@@ -1,4 +1,5 @@
 // Everything that a person enters, as it's saved.
+import codec
 import json { Json }
 import ./audiences { Audience }
 import ./design { Design, Measures }
@@ -15,3 +16,21 @@ pub data Project {
 }
 
 pub Project is Json
+
+const link_prefix = "project="
+
+// A link holds the project after its "#", so none of it is sent to whoever hosts the page.
+pub fn Project.fragment(self) -> Text { link_prefix + codec.base64_url(json.encode(self)) }
+
+pub fn is_shared(fragment: Str) -> Bool { fragment.starts_with(link_prefix) }
+
+// This is none if the link was cut short, or holds a design that can't be laid out.
+pub fn from_fragment(fragment: Str) -> Project? {
+  bytes = try codec.from_base64_exact(try fragment.strip_prefix(link_prefix), codec.base64_url_safe)
+  json.try_decode<Project>(try bytes.utf8())
+}
+
+test "a project comes back from its link" (name: Text, budget: Budget) {
+  project = Project { budget, screens: [Screen { name, width: 390, density: 2625, visits: 1 }] }
+  expect from_fragment(project.fragment()) == project
+}

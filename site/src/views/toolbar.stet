@@ -3,6 +3,7 @@ import icons { Icon }
 import widgets/shortcuts
 import ../rules/project { Project }
 import ../state/form
+import ../state/sharing
 import ../state/store
 
 type Command = undo | redo | reset
@@ -48,5 +49,8 @@ pub view Toolbar() {
       <Icon name={icons.redo_2}/>
     </button>
     <button class="ghost" on.click={run(:reset)}>"Start over"</button>
+    <button class="primary" on.click={sharing.copy_link()}>
+      <Icon name={icons.link}/>"Copy link"
+    </button>
   </div>
 }
