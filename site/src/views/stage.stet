@@ -26,6 +26,7 @@ pub view Stage() {
       if not work.half_empty_rows.is_empty() {
         <li style.--swatch="var(--hatching)">"Half-empty last row"</li>
       }
+      <li class="hint">"Drag the window or the chart"</li>
     </ul>
   </section>
 }
@@ -39,6 +40,7 @@ view Transport() {
           inputmode="numeric"
           aria-label="Screen width"
           value={cursor.screen}
+          on.focus={cursor.set_sweeping(false)}
           on.change={cursor.go_to(value)}
         />
         <span>"px"</span>
@@ -61,6 +63,13 @@ view Transport() {
       on.click={cursor.go_on()}
     >
       <Icon name={icons.chevron_right}/>
+    </button>
+    <button class="sweep" on.click={cursor.set_sweeping(not cursor.is_sweeping)}>
+      if cursor.is_sweeping {
+        <Icon name={icons.pause}/>"Pause"
+      } else {
+        <Icon name={icons.play}/>"Sweep"
+      }
     </button>
   </div>
 }
