@@ -23,6 +23,7 @@
   --icon-lightness: 0.48;
 
   background: var(--paper);
+  scroll-padding-top: 3.25rem;
 
   @media screen and (prefers-color-scheme: dark) {
     --paper: #151412;
@@ -61,6 +62,8 @@ body {
     gap: 0.5rem 1.5rem;
   }
 
+  & .segmented { flex-wrap: wrap; max-width: 100%; height: auto }
+  & > header > * { max-width: 100% }
   & h2 { font-size: 1.3rem }
   & h3 { font: 600 0.95rem var(--font-sans) }
 

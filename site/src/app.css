@@ -3,7 +3,7 @@
 
   display: grid;
   grid-template-columns: minmax(0, 1fr);
-  gap: 1rem;
+  gap: 0.75rem;
   max-width: 100rem;
   margin: auto;
   padding: 1.25rem clamp(0.6rem, 2vw, 2rem) 3rem;
@@ -35,11 +35,11 @@ main {
 
   .controls {
     position: sticky;
-    top: 1rem;
-    z-index: 1;
+    top: 3.25rem;
+    z-index: 3;
     grid-area: 1 / 1 / span 6;
     align-self: start;
-    max-height: calc(100dvh - 2rem);
+    max-height: calc(100dvh - 4rem);
     overflow-y: auto;
   }
 }

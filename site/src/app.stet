@@ -4,6 +4,7 @@ import ./views/breakpoints { Breakpoints }
 import ./views/controls { Controls }
 import ./views/handoff { Handoff }
 import ./views/images { Images }
+import ./views/outline { Outline }
 import ./views/screen_table { ScreenTable }
 import ./views/stage { Stage }
 import ./views/toolbar { Toolbar }
@@ -18,6 +19,7 @@ view Page() {
       </hgroup>
       <Toolbar/>
     </header>
+    <Outline/>
     <main>
       <Stage/>
       <Controls class="controls"/>

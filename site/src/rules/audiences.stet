@@ -4,7 +4,7 @@ import ./design { ScreenWidth }
 import ./screens { Density, Screen }
 
 pub table Audience | label: Str {
-  mixed            | "A bit of everything"
+  mixed            | "A mix"
   phones           | "Mostly phones"
   desks            | "Mostly desks"
 }

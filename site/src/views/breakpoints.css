@@ -9,3 +9,12 @@
   &.half-empty { color: var(--caution); font-weight: 600 }
   &.half-empty i { border-color: var(--caution) }
 }
+
+button { white-space: nowrap }
+
+/* On a phone, the number of columns says enough about what changes. */
+@media (width < 40rem) {
+  section :global(tr > :nth-child(2)), .last-row i { display: none }
+  section :global(:is(th, td)) { padding-inline: 0.3rem; font-size: 0.8rem }
+  .last-row span { width: auto }
+}

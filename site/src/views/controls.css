@@ -60,5 +60,8 @@ legend {
   background: var(--panel);
   box-shadow: 0 8px 30px #0003;
 
+  & p { margin: 0 }
   & button { flex: none }
+
+  @media (width >= 64rem) { left: 22rem }
 }

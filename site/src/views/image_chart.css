@@ -12,8 +12,6 @@
   align-items: center;
   justify-content: space-between;
   gap: 0.5rem 1rem;
-
-  & .segmented { flex-wrap: wrap }
 }
 
 polyline { fill: none; stroke-linecap: round; stroke-linejoin: round }

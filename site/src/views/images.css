@@ -21,7 +21,7 @@
   padding: 0.3rem 0;
   border-radius: var(--radius);
 
-  & small { color: var(--muted-foreground); font-size: 0.72rem }
+  & small { color: var(--muted-foreground); font-size: min(0.72rem, 3.1vw) }
   & b { width: 1.7rem; border-radius: 50%; font-weight: 600; line-height: 1.7rem; text-align: center }
   &:hover { background: color-mix(in srgb, var(--images) 8%, transparent) }
 
@@ -40,31 +40,33 @@
   }
 }
 
-/* The pictures share the row in proportion to their widths, so they're to one scale. */
+/* The pictures are all to one scale. */
 .sizes {
+  --largest: min(8.5rem, 28vw);
+
   display: flex;
+  flex-wrap: wrap;
   align-items: flex-end;
-  gap: 0.6rem;
+  gap: min(0.6rem, 1.5vw);
   margin: 0;
   padding: 0;
   list-style: none;
 
   & li {
     display: grid;
-    flex: 0 1 calc(var(--size) * 8.5rem);
-    grid-template-columns: minmax(0, 1fr);
     justify-items: center;
-    min-width: 0;
+    min-width: 2.1rem;
     line-height: 1.35;
   }
 
+  &:has(li:nth-child(6)) { --largest: min(5.25rem, 18vw) }
   & small { color: var(--muted-foreground); font-size: 0.72rem }
 }
 
 .picture {
   display: grid;
   place-items: center;
-  width: 100%;
+  width: calc(var(--size) * var(--largest));
   aspect-ratio: 1;
   margin-bottom: 0.3rem;
   border-radius: 7%;

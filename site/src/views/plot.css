@@ -38,6 +38,7 @@ svg {
 }
 
 .tick { position: absolute; top: calc(100% + 0.45rem); translate: -50% }
+.tick.covered { opacity: 0 }
 
 .cursor {
   position: absolute;

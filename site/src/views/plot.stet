@@ -24,7 +24,13 @@ pub view Plot(label: Str, up: Axis, value: Int, marks: view(), labels: view()) {
         <span class="level" style.bottom="{up.percent(tick)}%"><span>"{tick}"</span></span>
       }
       for tick in @across.ticks(6) {
-        <span class="tick" style.left="{@across.percent(tick)}%">"{tick}"</span>
+        <span
+          class="tick"
+          class.covered={(@across.percent(tick) - @across.percent(cursor.screen)).abs() < 5.0}
+          style.left="{@across.percent(tick)}%"
+        >
+          "{tick}"
+        </span>
       }
       <svg
         viewBox="{@across.low} {-up.high} {@across.size()} {up.size()}"

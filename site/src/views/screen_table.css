@@ -1,5 +1,3 @@
-.segmented { flex-wrap: wrap }
-
 .entry {
   width: 4.75rem;
   height: 1.8rem;

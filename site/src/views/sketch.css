@@ -114,8 +114,12 @@
 }
 
 .sum {
+  width: 100%;
   color: var(--muted-foreground);
   font-size: 0.9rem;
+  line-height: 1.25rem;
+
+  @media (width < 44rem) { min-height: 2.5rem }
 
   & span { white-space: nowrap }
   & b { color: var(--foreground); font-weight: 600 }

@@ -1,7 +1,9 @@
-.stage { gap: 0.75rem }
+.stage { gap: 0.75rem; padding-block: 1rem }
 
-/* The header keeps one height, or the sketch would jump as the sum's length changed. */
-hgroup { flex: 1 1 36rem }
+/* The header keeps one height, or the sketch would jump as the words in it changed. */
+.stage > header { row-gap: 0.25rem }
+
+h2 { flex: 1 1 15rem }
 
 .hint {
   margin-left: auto;
@@ -12,10 +14,10 @@ hgroup { flex: 1 1 36rem }
 .transport {
   display: flex;
   align-items: center;
-  gap: 0.4rem;
+  gap: 0.3rem;
 
   & label { display: flex; align-items: center; gap: 0.5rem }
-  & .input { width: 6.25rem }
-  & .sweep { width: 6rem }
-  & input { min-width: 0; text-align: right }
+  & .input { width: 5.5rem }
+  & .sweep { width: 5.75rem }
+  & input { min-width: 0; padding-inline: 0.25rem 0; text-align: right }
 }

@@ -8,13 +8,11 @@ import ./sketch { Sketch, Sum }
 pub view Stage() {
   <section class="panel stage">
     <header>
-      <hgroup>
-        <h2 id="readout">
-          "{cursor.layout.columns.with_noun("column", "columns")} of {cursor.layout.card} px"
-        </h2>
-        <Sum layout={cursor.layout}/>
-      </hgroup>
+      <h2 id="readout">
+        "{cursor.layout.columns.with_noun("column", "columns")} of {cursor.layout.card} px"
+      </h2>
       <Transport/>
+      <Sum layout={cursor.layout}/>
     </header>
     <Sketch/>
     <Sawtooth/>
@@ -34,7 +32,7 @@ pub view Stage() {
 view Transport() {
   <div class="transport">
     <label>
-      "Screen"
+      <span class="wide-only">"Screen"</span>
       <span class="input">
         <input
           inputmode="numeric"
