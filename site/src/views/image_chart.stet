@@ -21,8 +21,10 @@ live density = if @chosen is some(chosen) and @densities.has(chosen) {
   work.top_density
 }
 
-// The axis is the same for every density, so that they can be compared.
-live up = around(0, work.images.max() else 0)
+live up = around(
+  work.survey.layouts.map(layout => need_in(layout)).min() else 0,
+  image_in(work.survey.with_widest_card()),
+)
 
 fn need_in(layout: Layout) -> Int { need(layout.card, @density) }
 

@@ -30,11 +30,11 @@ test "the expected screens of the density are marked where they fall" {
   tab = open_tab("/")
   chart = tab.bounding_box("Image width by screen width")
 
-  // The axes go up to 2560 and 924.
+  // The axes go from 0 to 2560, and from 431 to 877.
   marks = tab.bounding_boxes(css(".expected")).map(
     box => (
       ((box.x + box.width / 2.0 - chart.x) / chart.width * 2560.0).round(),
-      ((1.0 - (box.y + box.height / 2.0 - chart.y) / (chart.height - 1.0)) * 924.0).round(),
+      (431.0 + (1.0 - (box.y + box.height / 2.0 - chart.y) / (chart.height - 1.0)) * 446.0).round(),
     )
   )
   expect marks == [(360.0, 468.0), (390.0, 513.0), (430.0, 573.0)]

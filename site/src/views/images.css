@@ -40,14 +40,12 @@
   }
 }
 
-/* The pictures are all to one scale. */
 .sizes {
-  --largest: min(8.5rem, 28vw);
-
+  container-type: inline-size;
   display: flex;
   flex-wrap: wrap;
   align-items: flex-end;
-  gap: min(0.6rem, 1.5vw);
+  gap: min(0.6rem, 1vw);
   margin: 0;
   padding: 0;
   list-style: none;
@@ -55,18 +53,18 @@
   & li {
     display: grid;
     justify-items: center;
-    min-width: 2.1rem;
+    min-width: 1.9rem;
     line-height: 1.35;
   }
 
-  &:has(li:nth-child(6)) { --largest: min(5.25rem, 18vw) }
   & small { color: var(--muted-foreground); font-size: 0.72rem }
 }
 
+/* The pictures are all to one scale, which is small enough for them to share a row. */
 .picture {
   display: grid;
   place-items: center;
-  width: calc(var(--size) * var(--largest));
+  width: calc(var(--image) * min(8.5rem / var(--largest), (100cqw - var(--count) * 1.25rem) / var(--total)));
   aspect-ratio: 1;
   margin-bottom: 0.3rem;
   border-radius: 7%;

@@ -74,7 +74,7 @@ view Sizes() {
 
   <div class="half">
     <h3>"The images, and the visits that get each"</h3>
-    <ol class="sizes">
+    <ol class="sizes" style.--count={work.images.size} style.--largest={work.images.max() else 1} style.--total={work.images.sum(image => Int(image))}>
       for i, image in work.images key i { <Sample image={image}/> }
     </ol>
     <small class="muted" id="ceiling">
@@ -86,7 +86,7 @@ view Sizes() {
 view Sample(image: ImageWidth) {
   live visits = visits_to(image, work.images, work.design, work.screens)
 
-  <li style.--size={share(image, work.images.max() else image)}>
+  <li style.--image={image}>
     <span class="picture"><Icon name={icons.armchair}/></span>
     <b>"{image}"</b>
     <small>{percent_text(share(@visits, work.visits))}</small>
