@@ -62,24 +62,25 @@ pub view Stretch(from: Int, to: Int, children: view(), ...span) {
 
 // A box as wide as the screen axis, in which a press or a drag moves the cursor.
 pub view Scrubber(children: view(), ...div) {
-  var is_dragging = false
+  // Where the cursor was when the drag began.
+  var dragged_from: Int? = none
 
   fn follow(pointer: PointerEvent) {
-    if @is_dragging { cursor.go_to(@across.value_at(pointer.x / pointer.width)) }
+    if @dragged_from is not none { cursor.go_to(@across.value_at(pointer.x / pointer.width)) }
   }
 
   <div
     class="scrubber"
     on.pointerdown={
-      @is_dragging = event.button == 0
+      if event.button == 0 { @dragged_from = cursor.screen }
       if not event.touch { follow(event) }  // A finger may only be scrolling the page.
     }
     on.pointermove={follow(event)}
     on.pointerup={
       follow(event)
-      @is_dragging = false
+      @dragged_from = none
     }
-    on.pointercancel={@is_dragging = false}
+    on.pointercancel={if @dragged_from.take() is some(screen) { cursor.go_to(screen) }}
     ...
   >
     children()

@@ -1,4 +1,4 @@
-import test_tabs { css, open_tab }
+import test_tabs { css, open_blank_tab, open_tab }
 
 with test_tabs
 
@@ -57,4 +57,24 @@ test "the cursor follows a drag, and stays where it's let go" {
   tab.pointer_up()
   tab.point_at(chart, width * 0.75, 50.0)
   expect tab.texts(css("#readout")) == ["5 columns of 181 px"]
+}
+
+test "a touch that the browser takes over puts the cursor back" {
+  tab = open_blank_tab()
+  tab.add_touch_screen()
+  tab.visit("/")
+  width = tab.bounding_box(chart).width
+  tab.finger_down(chart, width * 0.25, 50.0)
+  tab.finger_move(chart, width * 0.5, 50.0)
+  expect tab.texts(css("#readout")) == ["5 columns of 181 px"]
+
+  tab.cancel_touch()
+  expect tab.value("Screen width") == "1600"
+}
+
+test "a screen width that isn't a number moves nothing" {
+  tab = open_tab("/")
+  tab.type("Screen width", "wide")
+  tab.press("tab")
+  expect tab.value("Screen width") == "1600"
 }
