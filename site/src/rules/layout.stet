@@ -73,3 +73,18 @@ pub fn Layout.column_left(self, column: Int) -> Int {
   first = if @has_sidebar() { @left_margin + @sidebar + @gap } else { @left_margin }
   first + column * (@card + @gap)
 }
+
+// Apart from where the sidebar appears, one more pixel adds one column or none, and cards only get
+// narrower when a column is added. The sidebar never adds one.
+pub proof fn one_pixel_wider(design: Design, screen: ScreenWidth) {
+  require design.narrowest <= screen < design.widest
+
+  spec before = lay_out(design, screen)
+  spec after = lay_out(design, screen + 1)
+  spec sidebar_appears = design.has_sidebar and screen + 1 == design.sidebar_from
+  claim if sidebar_appears { after.columns <= before.columns }
+  claim if not sidebar_appears {
+    after.columns == before.columns + 1
+      or (after.columns == before.columns and after.card >= before.card)
+  }
+}

@@ -20,6 +20,7 @@ pub fn counted(design: Design, screens: [Screen]) -> List<Screen> {
 
 pub fn need_on(design: Design, screen: Screen) -> ImageWidth {
   require design.covers(screen.width)
+  claim (result - 1) * 1000 < lay_out(design, screen.width).card * screen.density <= result * 1000
 
   need(lay_out(design, screen.width).card, screen.density)
 }
@@ -67,6 +68,14 @@ pub spec fn waste(images: [ImageWidth], design: Design, screens: [Screen]) -> In
   screens.sum(screen => if design.covers(screen.width) {
     needed = Int(need_on(design, screen))
     screen.visits * (served(images, needed) * served(images, needed) - needed * needed)
+  } else {
+    0
+  })
+}
+
+pub spec fn needed_pixels(design: Design, screens: [Screen]) -> Int {
+  screens.sum(screen => if design.covers(screen.width) {
+    screen.visits * need_on(design, screen) * need_on(design, screen)
   } else {
     0
   })

@@ -42,6 +42,14 @@ pub fn runs_of<T: Equal + Copy>(first: ScreenWidth, values: [T]) -> List<Run<T>>
   found
 }
 
+pub fn true_runs(first: ScreenWidth, flags: [Bool]) -> List<Run<Bool>> {
+  claim every screen in first..first + flags.size {
+    flags[screen - first] == any run in result { run.has(screen) }
+  }
+
+  runs_of(first, flags).filter(run => run.value)
+}
+
 expect runs_of<Int>(320, []) == []
 
 expect runs_of(320, [7, 7, 8, 7]) == [

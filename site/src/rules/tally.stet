@@ -1,7 +1,7 @@
 // Adds up what a set of images costs the expected screens.
 import ./chooser { ImageWidth }
 import ./design { Design }
-import ./plan { image_for, need_on, waste }
+import ./plan { image_for, need_on, needed_pixels, waste }
 import ./screens { Screen }
 
 // The pixels in one card's image, over all the expected visits.
@@ -23,6 +23,7 @@ pub fn tally_of(images: [ImageWidth], design: Design, screens: [Screen]) -> Tall
   }
 
   claim if result is some(tally) { tally.wasted == waste(images, design, screens) }
+  claim if result is some(tally) { tally.needed == needed_pixels(design, screens) }
 
   var tally = Tally {}
   for screen in screens {

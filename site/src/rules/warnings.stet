@@ -1,7 +1,7 @@
 // What a designer would want to hear about a design, and the widths at which it happens.
-import ./layout { Layout }
+import ./layout { Layout, lay_out, one_pixel_wider }
 import ./rows { half_empty_runs, in_last_row }
-import ./runs { Run, runs_of }
+import ./runs { Run, true_runs }
 import ./survey { Survey }
 
 pub type Problem =
@@ -37,11 +37,26 @@ fn caps(survey: Survey) -> List<Warning> {
 // The warning lasts from the sidebar's first pixel until the columns are all back, if they ever
 // are.
 fn lost_columns(survey: Survey) -> List<Warning> {
+  // Wherever a wider screen has fewer columns, there's a warning.
+  claim every screen in survey.design.narrowest..survey.design.widest {
+    if lay_out(survey.design, screen + 1).columns < lay_out(survey.design, screen).columns {
+      any warning in result { warning.has(screen + 1) }
+    }
+  }
+
+  prove every screen in survey.design.narrowest..survey.design.widest {
+    lay_out(survey.design, screen + 1).columns >= lay_out(survey.design, screen).columns
+      or screen + 1 == survey.design.sidebar_from
+  } by {
+    one_pixel_wider(survey.design, screen)
+  }
+
   design = survey.design
   from = design.sidebar_from
   if not design.covers(from - 1) or not design.covers(from) { return [] }
 
   (before, after) = (survey.at(from - 1).columns, survey.at(from).columns)
+  prove survey.layouts[from - design.narrowest].screen == from
   runs_where(survey, layout => layout.screen >= from and layout.columns < before)
     .map(run => about(run, :lost_columns(before, after)))
 }
@@ -50,8 +65,12 @@ fn spare(survey: Survey, layout: Layout) -> Int {
   layout.left_margin + layout.right_margin - 2 * survey.design.margin
 }
 
-fn runs_where(survey: Survey, is_so: fn(Layout) -> Bool) -> List<Run<Bool>> {
-  runs_of(survey.design.narrowest, survey.layouts.map(is_so)).filter(run => run.value)
+fn runs_where(survey: Survey, is_so: pure fn(Layout) -> Bool) -> List<Run<Bool>> {
+  claim every screen in survey.design.narrowest..=survey.design.widest {
+    is_so(survey.layouts[screen - survey.design.narrowest]) == any run in result { run.has(screen) }
+  }
+
+  true_runs(survey.design.narrowest, survey.layouts.map(is_so))
 }
 
 fn least(survey: Survey, run: Run<Bool>, measure: fn(Layout) -> Int) -> Int {

@@ -74,7 +74,12 @@ view Sizes() {
 
   <div class="half">
     <h3>"The images, and the visits that get each"</h3>
-    <ol class="sizes" style.--count={work.images.size} style.--largest={work.images.max() else 1} style.--total={work.images.sum(image => Int(image))}>
+    <ol
+      class="sizes"
+      style.--count={work.images.size}
+      style.--largest={work.images.max() else 1}
+      style.--total={work.images.sum(image => Int(image))}
+    >
       for i, image in work.images key i { <Sample image={image}/> }
     </ol>
     <small class="muted" id="ceiling">

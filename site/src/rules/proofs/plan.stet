@@ -7,14 +7,6 @@ proof fn served_is_first(images: [ImageWidth], needed: Int) {
   }
 }
 
-spec fn needed_pixels(design: Design, screens: [Screen]) -> Int {
-  screens.sum(screen => if design.covers(screen.width) {
-    screen.visits * need_on(design, screen) * need_on(design, screen)
-  } else {
-    0
-  })
-}
-
 // The chooser sees only demands. For any images, those tell it just what the screens would.
 proof fn demands_stand_for_screens(demands: [Demand], survey: Survey, screens: [Screen]) {
   spec design = survey.design
