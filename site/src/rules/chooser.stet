@@ -76,9 +76,8 @@ pub fn best_choices(demands: [Demand], most_images: Size) -> List<Choice> {
   var choices = List<Choice>()
   var tails = with_no_images(demands)
   for budget in 0..most_images {
+    // A round begins with every tail solved for one image fewer than it may use.
     invariant are_best_tails(tails, demands, budget)
-    invariant choices.size == budget
-    invariant every i, choice in choices { is_best(choice, demands, i + 1) }
 
     tails = with_one_more(demands, tails, budget)
     choices.push(tails[0] else panic("the widest need serves every demand"))
@@ -122,7 +121,8 @@ fn best_split(demands: [Demand], tails: [Choice?], budget: Size) -> Choice? {
   var visits = 0
   for at, demand in demands {
     invariant visits == visits_in(demands[..at])
-    invariant if best is some(found) { is_sound(found, demands, budget + 1) }
+
+    // No cut that has been tried does better than the best so far.
     invariant beats_cuts(best, demands, tails, at)
 
     visits += demand.visits

@@ -51,7 +51,6 @@ pub fn image_for(images: [ImageWidth], needed: Int) -> ImageWidth? {
     every image in images { image < needed or image >= found }
   }
 
-  proof served_is_first(images, needed)
   images.first_where(image => image >= needed)
 }
 

@@ -86,8 +86,6 @@ fn tidy_counts(survey: Survey) -> List<ProductCount> {
   runs = column_runs(survey)
   var tidy = List<ProductCount>()
   for count in 1..=most_products {
-    invariant every found in tidy { is_tidy(survey, found) }
-
     if not runs.any(run => is_half_empty(count, run.value)) { tidy.push(count) }
   }
 

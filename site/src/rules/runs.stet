@@ -29,7 +29,6 @@ pub fn runs_of<T: Equal + Copy>(first: ScreenWidth, values: [T]) -> List<Run<T>>
   var found = List<Run<T>>()
   for at, value in values {
     invariant are_runs_of(found, first, values[..at])
-    invariant at == 0 or (found.size > 0 and found[found.size - 1].to == first + at - 1)
 
     screen = first + at
     if found.size > 0 and found[found.size - 1].value == value {

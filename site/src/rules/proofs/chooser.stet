@@ -27,7 +27,6 @@ proof fn splits(images: [ImageWidth], demands: [Demand], cut: Int) {
     == sent_alone(images[0], demands[..cut]) + sent(images[1..], demands[cut..])
 
   first = Int(images[0])
-  prove sent(images, demands) == sent(images, demands[..cut]) + sent(images, demands[cut..])
   prove sent(images, demands[cut..]) == sent(images[1..], demands[cut..])
   sum_scaled(
     demands[..cut],
@@ -45,7 +44,6 @@ proof fn joined_is_sound(choice: Choice, demands: [Demand], cut: Int, tail: Choi
   claim is_sound(choice, demands, budget + 1)
 
   splits(choice.images, demands, cut)
-  prove choice.images[1..] == tail.images
 }
 
 // How many of the demands an image is wide enough for.
@@ -71,16 +69,18 @@ proof fn beats_rival(
   require rival.size <= budget + 1 and serves(rival, demands)
   claim best is some(found) and found.pixels_sent <= sent(rival, demands)
 
-  prove any image in rival { image >= demands[0].need }
-
   cut = reach(rival[0], demands)
   splits(rival, demands, cut)
   if cut == 0 {
     beats_rival(best, demands, tails, budget, rival[1..])
   } else {
     prove is_cut(demands, cut)
-    prove tails[cut] is some(tail) and tail.pixels_sent <= sent(rival[1..], demands[cut..])
     prove visits_in(demands[..cut]) >= 0
+
+    // The rival's other images can't beat the best tail.
+    prove tails[cut] is some(tail) and tail.pixels_sent <= sent(rival[1..], demands[cut..])
+
+    // Its first image is at least as wide as the one that was tried for this cut.
     prove sent_alone(demands[cut - 1].need, demands[..cut]) <= sent_alone(rival[0], demands[..cut])
   }
 }
