@@ -31,3 +31,10 @@ test "a row takes the cursor to its band" {
   expect tab.texts(css("#readout")) == ["3 columns of 156 px"]
   expect tab.texts(css("#breakpoints [aria-current=true]")) == ["532–703 px"]
 }
+
+test "a last row is drawn with its filled and its empty places" {
+  tab = open_tab("/")
+  expect tab.texts(css(".last-row.half-empty")) == ["3 of 7", "4 of 10"]
+  expect tab.count(css(".last-row.half-empty i")) == 17
+  expect tab.count(css(".last-row.half-empty .filled")) == 7
+}

@@ -44,3 +44,13 @@ test "a range that no expected screen is in still gets an image" {
     "No visits are expected inside the range, so there's no waste to cut.",
   ]
 }
+
+test "the bars and the sample images are drawn in proportion" {
+  tab = open_tab("/")
+  bars = tab.bounding_boxes(css(".budget .bar")).map(box => box.height - 2.0)
+  expect bars.map(height => (79.0 * height / bars[0]).round())
+    == [79.0, 50.0, 31.0, 21.0, 10.0, 7.0, 4.0, 2.0]
+
+  samples = tab.bounding_boxes(css(".sizes .picture")).map(box => box.width)
+  expect samples.map(width => (840.0 * width / samples[3]).round()) == [210.0, 370.0, 573.0, 840.0]
+}

@@ -78,3 +78,22 @@ test "a screen width that isn't a number moves nothing" {
   tab.press("tab")
   expect tab.value("Screen width") == "1600"
 }
+
+test "the teeth, the limits and the cursor's dot are all at the heights that the axis says" {
+  tab = open_tab("/")
+  heights = [
+    ".stage .level:nth-child(3)",
+    ".limit:has(+ .limit)",
+    ".limit + .limit",
+    ".tooth:nth-child(1) polyline",
+    ".stage .dot",
+  ].map(part => {
+    (plot, box) = (tab.bounding_box(chart), tab.bounding_box(css(part)))
+
+    // The axis goes from 144 to 292, and the chart has a border of one pixel below it.
+    292.0 - (box.y + box.height / 2.0 - plot.y) / (plot.height - 1.0) * 148.0
+  })
+
+  expect tab.texts(css(".stage .level:nth-child(3)")) == ["200"]
+  expect heights.map(height => height.round()) == [200.0, 280.0, 156.0, 280.0, 170.0]
+}
