@@ -1,5 +1,5 @@
 // How the products fall into rows, and where that leaves the last one half empty.
-import ./design { ColumnLimit, ProductCount, most_products }
+import ./design { ColumnLimit, Design, Measures, ProductCount, ScreenWidth, most_products }
 import ./layout { lay_out }
 import ./runs { Run, runs_of }
 import ./survey { Survey }
@@ -44,7 +44,7 @@ fn column_runs(survey: Survey) -> List<Run<Int>> {
   }
 
   claim every run in result {
-    every screen in run.from..=run.to {
+    run.from <= run.to and every screen in run.from..=run.to {
       survey.design.covers(screen) and lay_out(survey.design, screen).columns == run.value
     }
   }
@@ -53,21 +53,50 @@ fn column_runs(survey: Survey) -> List<Run<Int>> {
 }
 
 // The nearest numbers of products, below and above the design's, that leave no last row half empty
-// at any width. Either may be missing.
+// at any width. One is only missing if there's no such number on that side.
 pub fn tidier_counts(survey: Survey) -> List<ProductCount> {
+  spec products = survey.design.products
   claim every count in result { is_tidy(survey, count) }
 
-  tidy = tidy_counts(survey)
+  // There's at most one on each side, and the lower comes first.
+  claim match result {
+    [] => true
+    [only] => only != products
+    [fewer, more] => fewer < products < more
+    else => false
+  }
+
+  // Whatever number would do, one that's as near or nearer is offered on the same side.
+  claim every count in 1..=most_products {
+    if count != products and is_tidy(survey, count) {
+      any offer in result { count <= offer < products or products < offer <= count }
+    }
+  }
+
+  runs = column_runs(survey)
   var nearest = List<ProductCount>()
-  if tidy.last_where(count => count < survey.design.products) is some(fewer) { nearest.push(fewer) }
-  if tidy.first_where(count => count > survey.design.products) is some(more) { nearest.push(more) }
+  for count in reverse 1..survey.design.products {
+    if suits(runs, count) {
+      nearest.push(count)
+      break
+    }
+  }
+
+  for count in survey.design.products + 1..=most_products {
+    if suits(runs, count) {
+      nearest.push(count)
+      break
+    }
+  }
+
   nearest
 }
 
 // The highest limit on columns, up to the design's own, that leaves no last row half empty.
 pub fn tidier_limit(survey: Survey) -> ColumnLimit {
-  claim every layout in survey.layouts {
-    not is_half_empty(survey.design.products, min(layout.columns, result))
+  claim result <= survey.design.max_columns and is_tidy_within(survey, result)
+  claim every higher in result + 1..=survey.design.max_columns {
+    not is_tidy_within(survey, higher)
   }
 
   runs = column_runs(survey)
@@ -80,18 +109,34 @@ pub fn tidier_limit(survey: Survey) -> ColumnLimit {
   1
 }
 
-fn tidy_counts(survey: Survey) -> List<ProductCount> {
-  claim every count in result { is_tidy(survey, count) }
-
-  runs = column_runs(survey)
-  var tidy = List<ProductCount>()
-  for count in 1..=most_products {
-    if not runs.any(run => is_half_empty(count, run.value)) { tidy.push(count) }
-  }
-
-  tidy
+fn suits(runs: [Run<Int>], count: ProductCount) -> Bool {
+  not runs.any(run => is_half_empty(count, run.value))
 }
 
 spec fn is_tidy(survey: Survey, products: ProductCount) -> Bool {
   every layout in survey.layouts { not is_half_empty(products, layout.columns) }
+}
+
+spec fn is_tidy_within(survey: Survey, limit: ColumnLimit) -> Bool {
+  every layout in survey.layouts {
+    not is_half_empty(survey.design.products, min(layout.columns, limit))
+  }
+}
+
+// The offers are worked out from the design as it stands. These two say that they still work once
+// one has been taken, and the changed design is laid out afresh.
+pub proof fn offered_count_works(survey: Survey, changed: Design, screen: ScreenWidth) {
+  require changed == Measures { ..survey.design, products: changed.products }
+  require tidier_counts(survey).has(changed.products) and changed.covers(screen)
+  claim not is_half_empty(changed.products, lay_out(changed, screen).columns)
+
+  prove lay_out(changed, screen).columns == survey.at(screen).columns
+}
+
+pub proof fn offered_limit_works(survey: Survey, changed: Design, screen: ScreenWidth) {
+  require changed == Measures { ..survey.design, max_columns: tidier_limit(survey) }
+  require changed.covers(screen)
+  claim not is_half_empty(changed.products, lay_out(changed, screen).columns)
+
+  prove lay_out(changed, screen).columns == min(survey.at(screen).columns, changed.max_columns)
 }

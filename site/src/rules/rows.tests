@@ -22,6 +22,16 @@ test "the nearest tidy counts are offered" {
   expect tidier_counts(Survey(Measures { max_columns: 2, products: 500 })) == [498]
 }
 
+test "the counts at both ends of what's allowed can be offered" {
+  expect tidier_counts(Survey(Measures { max_columns: 2, products: 499 })) == [498, 500]
+  expect tidier_counts(Survey(Measures { max_columns: 1, products: 2 })) == [1, 3]
+}
+
+test "no count is offered if none would do" {
+  crowded = Measures { min_card: 40, gap: 0, max_columns: 40 }
+  expect tidier_counts(Survey(crowded)) == []
+}
+
 test "the highest tidy limit on columns is offered" {
   expect tidier_limit(Survey(Measures {})) == 6
   expect tidier_limit(Survey(Measures { products: 25 })) == 1
