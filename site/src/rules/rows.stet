@@ -1,7 +1,7 @@
 // How the products fall into rows, and where that leaves the last one half empty.
 import ./design { ColumnLimit, Design, Measures, ProductCount, ScreenWidth, most_products }
 import ./layout { lay_out }
-import ./runs { Run, runs_of }
+import ./runs { Run, are_in_order, runs_of }
 import ./survey { Survey }
 
 pub fn row_count(products: ProductCount, columns: Int) -> Int {
@@ -35,7 +35,22 @@ pub fn half_empty_runs(survey: Survey, products: ProductCount) -> List<Run<Int>>
       == any run in result { run.has(screen) }
   }
 
+  claim every run in result { is_stretch_of_columns(survey.design, run) }
+  claim are_in_order(result)
+
   column_runs(survey).filter(run => is_half_empty(products, run.value))
+}
+
+// Every width in the run has its number of columns, and the widths just outside it don't.
+pub spec fn is_stretch_of_columns(design: Design, run: Run<Int>) -> Bool {
+  run.from <= run.to
+    and (every screen in run.from..=run.to { has_columns(design, screen, run.value) })
+    and not has_columns(design, run.from - 1, run.value)
+    and not has_columns(design, run.to + 1, run.value)
+}
+
+spec fn has_columns(design: Design, screen: Int, columns: Int) -> Bool {
+  design.covers(screen) and lay_out(design, screen).columns == columns
 }
 
 fn column_runs(survey: Survey) -> List<Run<Int>> {
@@ -43,11 +58,8 @@ fn column_runs(survey: Survey) -> List<Run<Int>> {
     any run in result { run.has(layout.screen) and run.value == layout.columns }
   }
 
-  claim every run in result {
-    run.from <= run.to and every screen in run.from..=run.to {
-      survey.design.covers(screen) and lay_out(survey.design, screen).columns == run.value
-    }
-  }
+  claim every run in result { is_stretch_of_columns(survey.design, run) }
+  claim are_in_order(result)
 
   runs_of(survey.design.narrowest, survey.layouts.map(layout => layout.columns))
 }
@@ -74,6 +86,9 @@ pub fn tidier_counts(survey: Survey) -> List<ProductCount> {
   }
 
   runs = column_runs(survey)
+  prove every run in runs { run.value >= 1 and survey.at(run.from).columns == run.value }
+  prove every count in 1..=most_products { suits(runs, count) == is_tidy(survey, count) }
+
   var nearest = List<ProductCount>()
   for count in reverse 1..survey.design.products {
     if suits(runs, count) {
@@ -110,6 +125,9 @@ pub fn tidier_limit(survey: Survey) -> ColumnLimit {
 }
 
 fn suits(runs: [Run<Int>], count: ProductCount) -> Bool {
+  proved require every run in runs { run.value >= 1 }
+  claim never panics
+
   not runs.any(run => is_half_empty(count, run.value))
 }
 

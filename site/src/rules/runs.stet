@@ -6,6 +6,13 @@ pub data Run<T> { from: Int, to: Int, value: T }
 
 pub fn Run.has(self, screen: Int) -> Bool { @from <= screen <= @to }
 
+// No two of the runs share a width, and they go from the narrowest up.
+pub spec fn are_in_order<T>(found: [Run<T>]) -> Bool {
+  every later in 0..found.size {
+    every earlier in 0..later { found[earlier].to < found[later].from }
+  }
+}
+
 // `values[0]` is for the width `first`, and each later value is for one pixel more. The runs hold
 // every one of those widths, in order, and a run ends only where the value changes.
 pub spec fn are_runs_of<T: Equal>(found: [Run<T>], first: Int, values: [T]) -> Bool {
@@ -18,17 +25,26 @@ pub spec fn are_runs_of<T: Equal>(found: [Run<T>], first: Int, values: [T]) -> B
     }
 }
 
+// The run can't be made longer at either end.
+pub spec fn is_whole<T: Equal>(run: Run<T>, first: Int, values: [T]) -> Bool {
+  is_true_to(run, first, values)
+    and (run.from == first or values[run.from - 1 - first] != run.value)
+    and (run.to == first + values.size - 1 or values[run.to + 1 - first] != run.value)
+}
+
 spec fn is_true_to<T: Equal>(run: Run<T>, first: Int, values: [T]) -> Bool {
   first <= run.from <= run.to < first + values.size
     and every screen in run.from..=run.to { values[screen - first] == run.value }
 }
 
 pub fn runs_of<T: Equal + Copy>(first: ScreenWidth, values: [T]) -> List<Run<T>> {
-  claim are_runs_of(result, first, values)
+  claim are_runs_of(result, first, values) and are_in_order(result)
+  claim every run in result { is_whole(run, first, values) }
 
   var found = List<Run<T>>()
   for at, value in values {
-    invariant are_runs_of(found, first, values[..at])
+    invariant are_runs_of(found, first, values[..at]) and are_in_order(found)
+    invariant every run in found { is_whole(run, first, values[..at]) }
 
     screen = first + at
     if found.size > 0 and found[found.size - 1].value == value {
@@ -45,6 +61,9 @@ pub fn true_runs(first: ScreenWidth, flags: [Bool]) -> List<Run<Bool>> {
   claim every screen in first..first + flags.size {
     flags[screen - first] == any run in result { run.has(screen) }
   }
+
+  claim every run in result { run.value and is_whole(run, first, flags) }
+  claim are_in_order(result)
 
   runs_of(first, flags).filter(run => run.value)
 }
