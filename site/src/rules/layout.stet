@@ -23,7 +23,7 @@ pub fn Layout.gap_count(self) -> Int {
 }
 
 // Whether so many cards of this width fit side by side, with the design's margins and sidebar.
-spec fn fits(design: Design, screen: Int, columns: Int, card: Int) -> Bool {
+pub spec fn fits(design: Design, screen: Int, columns: Int, card: Int) -> Bool {
   has_sidebar = design.has_sidebar and screen >= design.sidebar_from
   sidebar = if has_sidebar { design.sidebar_width + design.gap } else { 0 }
   2 * design.margin + sidebar + columns * card + (columns - 1) * design.gap <= screen
@@ -87,4 +87,11 @@ pub proof fn one_pixel_wider(design: Design, screen: ScreenWidth) {
     after.columns == before.columns + 1
       or (after.columns == before.columns and after.card >= before.card)
   }
+}
+
+// Once the sidebar is there, a wider screen never has fewer columns.
+pub proof fn columns_only_grow(design: Design, narrower: ScreenWidth, wider: ScreenWidth) {
+  require design.narrowest <= narrower <= wider <= design.widest
+  require design.shows_sidebar(narrower) == design.shows_sidebar(wider)
+  claim lay_out(design, narrower).columns <= lay_out(design, wider).columns
 }

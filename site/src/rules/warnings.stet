@@ -1,8 +1,11 @@
 // What a designer would want to hear about a design, and the widths at which it happens.
-import ./layout { Layout, lay_out, one_pixel_wider }
-import ./rows { half_empty_runs, in_last_row }
-import ./runs { Run, true_runs }
+import ./design { Design }
+import ./layout { Layout, columns_only_grow, fits, lay_out, one_pixel_wider }
+import ./rows { half_empty_runs, in_last_row, is_half_empty }
+import ./runs { Run, are_in_order, true_runs }
 import ./survey { Survey }
+
+part proofs/warnings
 
 pub type Problem =
   | squeezed(narrowest_card: Int)
@@ -13,23 +16,71 @@ pub type Problem =
 pub type Warning = Run<Problem>
 
 pub fn warnings_for(survey: Survey) -> List<Warning> {
+  spec design = survey.design
+
+  // Each warning is true of just the widths that it names, and its figures are right.
+  claim every warning in result { is_true(design, warning) }
+
+  // No problem at any width goes without a warning.
+  claim every screen in design.narrowest..=design.widest {
+    every problem: Problem {
+      if has_problem(design, screen, problem) { is_warned_of(result, screen, problem) }
+    }
+  }
+
+  // Nothing is said twice. They're sorted by kind, and then by width.
+  claim every later in 0..result.size {
+    every earlier in 0..later { comes_before(result[earlier], result[later]) }
+  }
+
+  // Wherever a wider screen has fewer columns, whatever the cause, a warning begins and says so.
+  claim every screen in design.narrowest..design.widest {
+    (before, after) = (lay_out(design, screen).columns, lay_out(design, screen + 1).columns)
+    if after < before {
+      any warning in result {
+        warning.from == screen + 1 and warning.value == :lost_columns(before, after)
+      }
+    }
+  } by {
+    one_pixel_wider(design, screen)
+    spec before = lay_out(design, screen).columns
+    spec after = lay_out(design, screen + 1).columns
+    prove if after < before {
+      has_problem(design, screen + 1, :lost_columns(before, after))
+    }
+  }
+
   squeezes(survey) + half_empty_rows(survey) + lost_columns(survey) + caps(survey)
 }
 
 fn half_empty_rows(survey: Survey) -> List<Warning> {
+  claim are_all_of_kind(result, survey.design, :half_empty)
+
   products = survey.design.products
-  half_empty_runs(survey, products)
-    .map(run => about(run, :half_empty(in_last_row(products, run.value), run.value)))
+  runs = half_empty_runs(survey, products)
+  prove every run in runs {
+    survey.design.covers(run.from)
+      and survey.design.covers(run.to)
+      and run.has(run.from)
+      and survey.at(run.from).columns == run.value
+      and is_half_empty(products, run.value)
+  }
+
+  runs.map(run => about(run, :half_empty(in_last_row(products, run.value), run.value)))
 }
 
 // The cards are narrower than the design's minimum.
 fn squeezes(survey: Survey) -> List<Warning> {
+  claim are_all_of_kind(result, survey.design, :squeezed)
+
   runs_where(survey, layout => layout.card < survey.design.min_card)
     .map(run => about(run, :squeezed(least(survey, run, layout => layout.card))))
 }
 
 // The cards would be wider if the design's maximum let them, so the margins grow instead.
 fn caps(survey: Survey) -> List<Warning> {
+  claim are_all_of_kind(result, survey.design, :capped)
+
   runs_where(survey, layout => spare(survey, layout) >= layout.columns)
     .map(run => about(run, :capped(-least(survey, run, layout => -layout.right_margin))))
 }
@@ -37,28 +88,22 @@ fn caps(survey: Survey) -> List<Warning> {
 // The warning lasts from the sidebar's first pixel until the columns are all back, if they ever
 // are.
 fn lost_columns(survey: Survey) -> List<Warning> {
-  // Wherever a wider screen has fewer columns, there's a warning.
-  claim every screen in survey.design.narrowest..survey.design.widest {
-    if lay_out(survey.design, screen + 1).columns < lay_out(survey.design, screen).columns {
-      any warning in result { warning.has(screen + 1) }
-    }
-  }
-
-  prove every screen in survey.design.narrowest..survey.design.widest {
-    lay_out(survey.design, screen + 1).columns >= lay_out(survey.design, screen).columns
-      or screen + 1 == survey.design.sidebar_from
-  } by {
-    one_pixel_wider(survey.design, screen)
-  }
+  claim are_all_of_kind(result, survey.design, :lost_columns)
 
   design = survey.design
   from = design.sidebar_from
-  if not design.covers(from - 1) or not design.covers(from) { return [] }
+  if not design.has_sidebar or not design.covers(from - 1) or not design.covers(from) { return [] }
 
   (before, after) = (survey.at(from - 1).columns, survey.at(from).columns)
-  prove survey.layouts[from - design.narrowest].screen == from
-  runs_where(survey, layout => layout.screen >= from and layout.columns < before)
-    .map(run => about(run, :lost_columns(before, after)))
+  runs = runs_where(survey, layout => layout.screen >= from and layout.columns < before)
+
+  // Columns that have come back aren't lost again, so the only stretch is the one at the sidebar.
+  prove every run in runs { run.from == from and after < before } by {
+    prove run.from >= from and lay_out(design, run.from).columns < before
+    if run.from > from { columns_only_grow(design, run.from - 1, run.from) }
+  }
+
+  runs.map(run => about(run, :lost_columns(before, after)))
 }
 
 fn spare(survey: Survey, layout: Layout) -> Int {
@@ -66,14 +111,28 @@ fn spare(survey: Survey, layout: Layout) -> Int {
 }
 
 fn runs_where(survey: Survey, is_so: pure fn(Layout) -> Bool) -> List<Run<Bool>> {
-  claim every screen in survey.design.narrowest..=survey.design.widest {
-    is_so(survey.layouts[screen - survey.design.narrowest]) == any run in result { run.has(screen) }
+  spec design = survey.design
+  claim every screen in design.narrowest..=design.widest {
+    is_so(lay_out(design, screen)) == any run in result { run.has(screen) }
   }
+
+  claim every run in result {
+    design.narrowest <= run.from <= run.to <= design.widest
+      and (every screen in run.from..=run.to { is_so(lay_out(design, screen)) })
+      and (run.from == design.narrowest or not is_so(lay_out(design, run.from - 1)))
+      and (run.to == design.widest or not is_so(lay_out(design, run.to + 1)))
+  }
+
+  claim are_in_order(result)
 
   true_runs(survey.design.narrowest, survey.layouts.map(is_so))
 }
 
-fn least(survey: Survey, run: Run<Bool>, measure: fn(Layout) -> Int) -> Int {
+fn least(survey: Survey, run: Run<Bool>, measure: pure fn(Layout) -> Int) -> Int {
+  require survey.design.narrowest <= run.from <= run.to <= survey.design.widest
+  claim every screen in run.from..=run.to { result <= measure(lay_out(survey.design, screen)) }
+  claim any screen in run.from..=run.to { result == measure(lay_out(survey.design, screen)) }
+
   var found = measure(survey.at(run.from))
   for screen in run.from..=run.to { found = min(found, measure(survey.at(screen))) }
   found

@@ -29,3 +29,26 @@ test "pixels that the cards can't share evenly aren't a warning" {
   design = Measures { narrowest: 500, widest: 700, max_columns: 2 }
   expect found(design) == [(610, 700, :capped(62))]
 }
+
+test "a loss can last for one pixel, at either end of the range" {
+  design = Measures { sidebar_from: 1151, sidebar_width: 88, narrowest: 1150, widest: 1151 }
+  expect found(design) == [(1151, 1151, :lost_columns(6, 5))]
+  expect found(Measures { ..design, widest: 1160 }) == [(1151, 1151, :lost_columns(6, 5))]
+}
+
+test "a sidebar that takes no column isn't a warning" {
+  expect found(Measures { sidebar_from: 1000, sidebar_width: 100, narrowest: 900, widest: 1100 })
+    == []
+}
+
+test "one squeeze can run across the sidebar, and reports its narrowest card" {
+  design = Measures {
+    min_card: 400,
+    max_card: 400,
+    sidebar_from: 380,
+    sidebar_width: 100,
+    widest: 548,
+  }
+
+  expect found(design) == [(320, 547, :squeezed(232))]
+}
