@@ -35,8 +35,9 @@ shows the last design that worked.
 - The largest image covers the widest card in the range at the highest expected density, or at 1× if
   that's higher. So it may get none of the expected visits. A screen outside the range is left out.
 - Screen widths are those of media queries, which include a scroll bar. In the exported CSS, a
-  scroll bar comes out of the margins. Which image a real browser fetches is up to the browser: one
-  that doesn't know `sizes="auto"` may take the next larger.
+  scroll bar comes out of the margins. Where they're too narrow for it, the cards give up the rest.
+- Which image a real browser fetches is up to the browser: one that doesn't know
+  `sizes="auto"` may take the next larger.
 
 ## The rules, and what's proved
 
@@ -64,8 +65,8 @@ These are proved for every design and every list of screens, in site/src/rules.
 - The warnings about squeezed and capped cards, and that the offered limit on columns clears the
   half-empty rows once it's applied.
 - Reading what's typed or pasted, saving, Undo and links.
-- The exported code. test/real_browser.py lays it out in Chromium at every width of five designs,
-  and compares it with the page's own answers. `srcset` and `sizes` are only compared as text.
+- The exported code. test/real_browser.py lays it out in Chromium at every width of seven designs,
+  with and without a scroll bar, and compares it with the page's own answers. `srcset` and `sizes` are only compared as text.
 
 To check it all, run `stet prove --thorough` and `stet test --thorough --scripts`.
 

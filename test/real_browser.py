@@ -1,14 +1,11 @@
 #!/usr/bin/env python3
 """Lays the exported CSS and HTML out in Chromium, at every width of several designs, and checks
-that each column is at the pixel that the page said it would be."""
+that each column is at the pixel that the page said it would be, with and without a scroll bar."""
 import json
-import os
-import pathlib
-import re
-import shutil
-import subprocess
 import sys
-import tempfile
+
+sys.dont_write_bytecode = True
+import browser
 
 DESIGNS = [
     "Measures {}",
@@ -16,69 +13,64 @@ DESIGNS = [
     "Measures { min_card: 300, max_card: 400, sidebar_from: 500, sidebar_width: 350, widest: 1400 }",
     "Measures { gap: 0, margin: 0, narrowest: 1100, widest: 1500 }",
     "Measures { has_sidebar: false, widest: 1200 }",
+    "Measures { margin: 0, widest: 1400 }",
+    "Measures { margin: 5, gap: 3, min_card: 40, max_columns: 40, widest: 1100 }",
 ]
 
-PAGE = """<!doctype html><body><script>
-const [css, html, layouts] = %s;
+# Each has the width that the bar takes, and the style that brings it about.
+SCROLL_BARS = {
+    "no scroll bar": (0, "html { scrollbar-width: none }"),
+    "a 15 px scroll bar": (15, "::-webkit-scrollbar { width: 15px } body { min-height: 200vh }"),
+}
+
+SCRIPT = """
+const { css, html, layouts, bar, barStyle } = given;
 const frame = document.body.appendChild(document.createElement("iframe"));
 frame.style.cssText = "border: 0; height: 400px";
 const inner = frame.contentDocument;
-inner.write(`<!doctype html><style>body { margin: 0 } ${css}</style>${html}`);
+inner.write(`<!doctype html><style>body { margin: 0 } ${barStyle} ${css}</style>${html}`);
 inner.close();
 const cards = inner.querySelector(".cards");
 for (let i = 0; i < 40; i++) cards.append(cards.firstElementChild.cloneNode());
 
-const wrong = [];
-for (const [screen, ...expected] of layouts) {
+for (const [screen, sidebar, columns, planned, left, firstColumn, right] of layouts) {
+  // The bar comes out of the margins. If they're too narrow, the cards give up the rest.
+  const margins = left + right - bar;
+  const card = margins >= 0 ? planned : planned - Math.ceil(-margins / columns);
+  const newLeft = Math.max(0, Math.floor(margins / 2));
+  const newRight = margins - newLeft + columns * (planned - card);
+  const expected = [screen - bar, sidebar, columns, card, firstColumn - left + newLeft, newRight];
+
   frame.style.width = screen + "px";
+  const { clientWidth, scrollWidth } = inner.documentElement;
   const boxes = [...cards.children].map(card => card.getBoundingClientRect());
   const row = boxes.filter(box => box.top == boxes[0].top);
-  const sidebar = inner.querySelector(".sidebar")?.offsetWidth ?? 0;
-  const found = [sidebar, row.length, row[0].width, row[0].left, screen - row.at(-1).right];
-  if (`${found}` != `${expected}`) wrong.push(`at ${screen}: ${found} and not ${expected}`);
+  const found = [
+    clientWidth, inner.querySelector(".sidebar")?.offsetWidth ?? 0, row.length, row[0].width,
+    row[0].left, clientWidth - row.at(-1).right,
+  ];
+  if (`${found}` != `${expected}`) return `at ${screen}: ${found} and not ${expected}`;
+  if (scrollWidth > clientWidth) return `at ${screen}: it scrolls sideways`;
 }
-document.body.innerHTML = `<output>${wrong[0] ?? layouts.length + " widths agree"}</output>`;
-</script>"""
-
-
-def exported(design):
-    """The design's CSS, its HTML and its layouts, from the page's own rules."""
-    lines = [
-        f"style_sheet(Survey({design}))",
-        f"markup(Survey({design}), [400])",
-        f"layouts_text(Survey({design}))",
-    ]
-    printed = subprocess.run(
-        ["stet", "eval", "--json", "site/src/rules/snippets.stet", *lines],
-        capture_output=True, text=True, check=True,
-    ).stdout
-    literals = [line["cases"][0]["results"][0] for line in json.loads(printed)["lines"]]
-    css, html, layouts = (json.loads(re.sub(r"\\([{}])", r"\1", text)) for text in literals)
-    return css, html, json.loads(layouts)
-
-
-def verdict(chromium, design):
-    with tempfile.TemporaryDirectory(ignore_cleanup_errors=True) as folder:
-        page = pathlib.Path(folder, "page.html")
-        page.write_text(PAGE % json.dumps(exported(design)))
-        dom = subprocess.run(
-            [chromium, "--headless", "--no-sandbox", "--hide-scrollbars",
-             f"--user-data-dir={folder}/profile", "--dump-dom", page.as_uri()],
-            capture_output=True, text=True, check=True, timeout=120,
-        ).stdout
-    return re.search(r"<body><output>(.*?)</output>", dom).group(1)
+return `${layouts.length} widths agree`;
+"""
 
 
 def main():
-    chromium = os.environ.get("CHROME_PATH") or shutil.which("chromium")
-    if not chromium:
-        pathlib.Path(os.environ["SKIP_FILE"]).write_text("Chromium isn't installed.")
-        return 0
-
-    verdicts = [verdict(chromium, design) for design in DESIGNS]
-    for design, said in zip(DESIGNS, verdicts):
-        print(f"{design}: {said}")
-    return 0 if all(re.fullmatch(r"[1-9]\d* widths agree", said) for said in verdicts) else 1
+    is_passing = True
+    for design in DESIGNS:
+        css, html, layouts = browser.evaluated(
+            f"style_sheet(Survey({design}))",
+            f"markup(Survey({design}), [400])",
+            f"layouts_text(Survey({design}))",
+        )
+        layouts = json.loads(layouts)
+        for name, (bar, style) in SCROLL_BARS.items():
+            given = {"css": css, "html": html, "layouts": layouts, "bar": bar, "barStyle": style}
+            said = browser.run(SCRIPT, given)
+            print(f"{design}, with {name}: {said}")
+            is_passing &= len(layouts) > 0 and said == f"{len(layouts)} widths agree"
+    return 0 if is_passing else 1
 
 
 sys.exit(main())

@@ -38,9 +38,17 @@ fn base_rules(design: Design, first: Band) -> Text {
       --spare: calc(100% - var(--overhead) - var(--columns) * var(--card));
       display: flex;
       gap: {design.gap}px;
-      margin-left: calc({design.margin}px + round(down, var(--spare) / 2, 1px));
+      margin-left: max(0px, {design.margin}px + round(down, var(--spare) / 2, 1px));
     }
-    .cards \{ display: grid; grid-template-columns: repeat(var(--columns), var(--card)); gap: {design.gap}px; }
+    .cards \{
+      /* This is only under --card where the margins are too narrow to hold a scroll bar. */
+      --fit: round(down, (100% + {design.gap}px + 0.01px) / var(--columns) - {design.gap}px, 1px);
+      flex: 1;
+      min-width: 0;
+      display: grid;
+      grid-template-columns: repeat(var(--columns), min(var(--card), var(--fit)));
+      gap: {design.gap}px;
+    }
     .cards img \{ width: 100%; height: auto; }
 
     """

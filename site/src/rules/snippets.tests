@@ -39,7 +39,7 @@ test "the markup lists the images, and the sizes from the widest screen down" {
 // What that script expects to measure at each width, as JSON.
 pub fn layouts_text(survey: Survey) -> Text {
   lines = survey.layouts.map(
-    it => "[{it.screen},{it.sidebar},{it.columns},{it.card},{it.column_left(0)},{it.right_margin}]"
+    it => "[{it.screen},{it.sidebar},{it.columns},{it.card},{it.left_margin},{it.column_left(0)},{it.right_margin}]"
   )
   "[{lines.join(",")}]"
 }

@@ -1,0 +1,75 @@
+"""What the scripts beside this one share: the page's exported code, and a Chromium to try it in."""
+import http.server
+import json
+import os
+import pathlib
+import queue
+import re
+import shutil
+import signal
+import subprocess
+import sys
+import tempfile
+import threading
+
+
+def evaluated(*expressions):
+    """The text that each Stet expression gives, with the names of snippets.stet and its tests."""
+    printed = subprocess.run(
+        ["stet", "eval", "--json", "site/src/rules/snippets.stet", *expressions],
+        capture_output=True, text=True, check=True,
+    ).stdout
+    literals = [line["cases"][0]["results"][0] for line in json.loads(printed)["lines"]]
+    return [json.loads(re.sub(r"\\([{}])", r"\1", text)) for text in literals]
+
+
+def chromium_or_skip():
+    chromium = os.environ.get("CHROME_PATH") or shutil.which("chromium")
+    if not chromium:
+        pathlib.Path(os.environ["SKIP_FILE"]).write_text("Chromium isn't installed.")
+        sys.exit(0)
+    return chromium
+
+
+def run(script, given, flags=(), answer=lambda path: None):
+    """Runs `script` in Chromium as the body of an async function of `given`, and returns its result.
+    `answer` gives the content type and the bytes for any other path that the page asks for."""
+    page = f"""<!doctype html><body style="margin: 0"><script>
+      (async given => {{ {script} }})({json.dumps(given)})
+        .then(result => ({{ result }}), error => ({{ error: `${{error}}` }}))
+        .then(outcome => fetch("/", {{ method: "POST", body: JSON.stringify(outcome) }}));
+    </script>"""
+    outcomes = queue.Queue()
+
+    class Handler(http.server.BaseHTTPRequestHandler):
+        def do_GET(self):
+            found = ("text/html", page.encode()) if self.path == "/" else answer(self.path)
+            self.send_response(200 if found else 404)
+            self.send_header("Content-Type", found[0] if found else "text/plain")
+            self.end_headers()
+            self.wfile.write(found[1] if found else b"")
+
+        def do_POST(self):
+            outcomes.put(json.loads(self.rfile.read(int(self.headers["Content-Length"]))))
+
+        def log_message(self, *_):
+            pass
+
+    with http.server.ThreadingHTTPServer(("127.0.0.1", 0), Handler) as server, \
+            tempfile.TemporaryDirectory(ignore_cleanup_errors=True) as profile:
+        threading.Thread(target=server.serve_forever, daemon=True).start()
+        chromium = subprocess.Popen(
+            [chromium_or_skip(), "--headless", "--no-sandbox", f"--user-data-dir={profile}", *flags,
+             f"http://127.0.0.1:{server.server_port}/"],
+            stdout=subprocess.DEVNULL, stderr=subprocess.DEVNULL, start_new_session=True,
+        )
+        try:
+            outcome = outcomes.get(timeout=180)
+        finally:
+            os.killpg(chromium.pid, signal.SIGKILL)
+            chromium.wait()
+            server.shutdown()
+
+    if "error" in outcome:
+        raise RuntimeError(outcome["error"])
+    return outcome["result"]
