@@ -36,8 +36,9 @@ shows the last design that worked.
   that's higher. So it may get none of the expected visits. A screen outside the range is left out.
 - Screen widths are those of media queries, which include a scroll bar. In the exported CSS, a
   scroll bar comes out of the margins. Where they're too narrow for it, the cards give up the rest.
-- Which image a real browser fetches is up to the browser: one that doesn't know
-  `sizes="auto"` may take the next larger.
+- The exported `sizes` depend only on the screen, so it doesn't matter when the style sheet arrives.
+  They have an entry wherever an expected density moves to another image, so more densities make
+  them longer. At any other density, a card can be taken for less than a pixel wider than it is.
 
 ## The rules, and what's proved
 
@@ -66,7 +67,8 @@ These are proved for every design and every list of screens, in site/src/rules.
   half-empty rows once it's applied.
 - Reading what's typed or pasted, saving, Undo and links.
 - The exported code. test/real_browser.py lays it out in Chromium at every width of seven designs,
-  with and without a scroll bar, and compares it with the page's own answers. `srcset` and `sizes` are only compared as text.
+  with and without a scroll bar, and compares it with the page's own answers.
+  test/real_images.py checks which image Chromium fetches.
 
 To check it all, run `stet prove --thorough` and `stet test --thorough --scripts`.
 

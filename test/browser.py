@@ -50,7 +50,10 @@ def run(script, given, flags=(), answer=lambda path: None):
             self.wfile.write(found[1] if found else b"")
 
         def do_POST(self):
-            outcomes.put(json.loads(self.rfile.read(int(self.headers["Content-Length"]))))
+            outcome = json.loads(self.rfile.read(int(self.headers["Content-Length"])))
+            self.send_response(204)
+            self.end_headers()
+            outcomes.put(outcome)
 
         def log_message(self, *_):
             pass

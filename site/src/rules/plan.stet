@@ -43,6 +43,17 @@ pub fn sharpest(design: Design, screens: [Screen]) -> Density {
   found
 }
 
+// The densities at which the page says which image a card gets, from the lowest up.
+pub fn expected_densities(design: Design, screens: [Screen]) -> List<Density> {
+  claim result.has(sharpest(design, screens))
+  claim every screen in screens {
+    if design.covers(screen.width) { result.has(screen.density) }
+  }
+
+  found = counted(design, screens).map(screen => screen.density) + [sharpest(design, screens)]
+  Set.of(found).map(it => it).sorted()
+}
+
 // The image that a card gets, or none if they're all too small.
 pub fn image_for(images: [ImageWidth], needed: Int) -> ImageWidth? {
   claim (result is none) == every image in images { image < needed }

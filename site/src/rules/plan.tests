@@ -27,3 +27,8 @@ test "a card that the sidebar makes wider sets the ceiling" {
 }
 
 expect [199, 200, 201, 401].map(needed => image_for([200, 400], needed)) == [200, 200, 400, none]
+
+test "the expected densities are listed once each, and reach 1× at least" {
+  expect expected_densities(Measures { widest: 1000 }, three[..] + three) == [2000, 3000]
+  expect expected_densities(Measures {}, [screen(1920, 750, 1)]) == [750, 1000]
+}

@@ -1,13 +1,10 @@
 // The CSS and HTML that put a design and its images on a real page.
 import ./chooser { ImageWidth }
 import ./design { Design }
+import ./runs { Run }
+import ./screens { Density }
+import ./sizes { Formula, overhead, sizes_for }
 import ./survey { Band, Survey }
-
-// The width of everything in a band's rows but the cards, with the margins at their least.
-fn overhead(design: Design, band: Band) -> Int {
-  sidebar = if band.value.has_sidebar { design.sidebar_width + design.gap } else { 0 }
-  2 * design.margin + sidebar + (band.value.columns - 1) * design.gap
-}
 
 // Each band has a media query. A grid that used `auto-fill` would give cards fractions of a pixel.
 pub fn style_sheet(survey: Survey) -> Text {
@@ -26,7 +23,7 @@ pub fn style_sheet(survey: Survey) -> Text {
 }
 
 fn variables(design: Design, band: Band) -> Text {
-  "--columns: {band.value.columns}; --overhead: {overhead(design, band)}px;"
+  "--columns: {band.value.columns}; --overhead: {overhead(design, band.value)}px;"
 }
 
 fn base_rules(design: Design, first: Band) -> Text {
@@ -60,13 +57,12 @@ fn sidebar_rules(design: Design, is_always_shown: Bool = false) -> Text {
   "{shown}\n@media (width < {design.sidebar_from}px) \{ .sidebar \{ display: none; } }"
 }
 
-// A browser that knows `auto` measures the card itself. Any other uses the formulas after it, which
-// can be up to a pixel over the card's width, but are never under it.
-pub fn markup(survey: Survey, images: [ImageWidth]) -> Text {
+// At these densities, a browser fetches just the image that `plan.image_for` names.
+pub fn markup(survey: Survey, images: [ImageWidth], densities: [Density]) -> Text {
   design = survey.design
   largest = images.max() else panic("a plan has an image")
   sources = images.map(image => "product-{image}.jpg {image}w")
-  sizes = ["auto"] + survey.bands().reversed().map(band => size_in(design, band))
+  entries = sizes_for(survey, images, densities).reversed().map(size => size_text(design, size))
   sidebar = if survey.layouts.any(layout => layout.has_sidebar()) {
     "\n  <aside class=\"sidebar\"></aside>"
   } else {
@@ -78,13 +74,14 @@ pub fn markup(survey: Survey, images: [ImageWidth]) -> Text {
       <div class="cards">
         <img alt="" loading="lazy" src="product-{largest}.jpg" width="{largest}" height="{largest}"
           srcset="{sources.join(",\n        ")}"
-          sizes="{sizes.join(",\n        ")}">
+          sizes="{entries.join(",\n        ")}">
       </div>
     </div>
     """
 }
 
-fn size_in(design: Design, band: Band) -> Text {
-  size = "min({design.max_card}px, (100vw - {overhead(design, band)}px) / {band.value.columns})"
-  if band.from == design.narrowest { size } else { "(min-width: {band.from}px) {size}" }
+fn size_text(design: Design, size: Run<Formula>) -> Text {
+  formula = size.value
+  width = "min({formula.cap}px, (100vw - {formula.overhead}px) / {formula.columns})"
+  if size.from == design.narrowest { width } else { "(min-width: {size.from}px) {width}" }
 }

@@ -28,7 +28,7 @@ pub fn Survey.at(self, screen: Int) -> Layout {
   @layouts[screen - @design.narrowest]
 }
 
-fn shape_of(layout: Layout) -> Shape {
+pub fn shape_of(layout: Layout) -> Shape {
   Shape { columns: layout.columns, has_sidebar: layout.has_sidebar() }
 }
 

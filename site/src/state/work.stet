@@ -1,5 +1,5 @@
 // The design and the audience that are being worked on, and what follows from them.
-import ../rules/plan { best_plans, counted, sharpest }
+import ../rules/plan { best_plans, counted, expected_densities, sharpest }
 import ../rules/survey { Survey }
 import ../rules/tally { tally_of }
 import ../rules/warnings { warnings_for }
@@ -17,6 +17,7 @@ pub live half_empty_rows = @warnings.filter(warning => warning.value is :half_em
 pub live counted_screens = counted(@design, @screens)
 pub live visits = @counted_screens.sum(screen => Int(screen.visits))
 pub live top_density = sharpest(@design, @screens)
+pub live densities = expected_densities(@design, @screens)
 
 // These have an item for each budget, beginning with a budget of one image.
 pub live plans = best_plans(@survey, @screens)

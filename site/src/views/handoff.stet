@@ -36,7 +36,7 @@ pub view Handoff() {
           line_numbers={false}
         />
         :html => <code_view.Code
-          text={markup(work.survey, work.images)}
+          text={markup(work.survey, work.images, work.densities)}
           title="shop.html"
           line_numbers={false}
         />

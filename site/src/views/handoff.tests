@@ -14,3 +14,12 @@ test "the code follows the design and the budget" {
   tab.click("HTML")
   expect tab.has_text(css("#code"), `srcset="product-840.jpg 840w"`)
 }
+
+test "the sizes allow for the expected densities" {
+  tab = open_tab("/")
+  tab.click("HTML")
+
+  // At 3×, 573 is enough up to a card of 191 px, and at 2.625× up to one of 218.
+  expect tab.has_text(css("#code"), "(min-width: 420px) min(191px, (100vw - 48px) / 2)")
+  expect tab.has_text(css("#code"), "(min-width: 470px) min(218px, (100vw - 48px) / 2)")
+}

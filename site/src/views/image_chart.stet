@@ -11,11 +11,7 @@ import ./traces
 
 var chosen: Density? = none
 
-live densities = Set.of(work.counted_screens.map(screen => screen.density) + [work.top_density])
-  .map(it => it)
-  .sorted()
-
-live density = if @chosen is some(chosen) and @densities.has(chosen) {
+live density = if @chosen is some(chosen) and work.densities.has(chosen) {
   chosen
 } else {
   work.top_density
@@ -39,7 +35,7 @@ pub view ImageChart() {
         "At {cursor.screen} px and {density_text(@density)}×, a card needs {need_in(cursor.layout)} px and gets {image_in(cursor.layout)}"
       </h3>
       <div class="segmented" role="group" aria-label="Density to chart">
-        for choice in @densities {
+        for choice in work.densities {
           <button class="small" aria-pressed={choice == @density} on.click={@chosen = choice}>
             "{density_text(choice)}×"
           </button>

@@ -1,0 +1,116 @@
+// What a browser does with `sizes` and `srcset`, and why it then fetches the right image.
+// test/real_images.py checks that Chromium does as this says.
+part of sizes
+
+spec fn is_sorted(limits: [Int]) -> Bool {
+  every later in 0..limits.size {
+    every earlier in 0..later { limits[earlier] <= limits[later] }
+  }
+}
+
+// The sizes are written from the widest screen down, and the first whose `min-width` is met wins.
+spec fn in_force(sizes: [Run<Formula>], screen: Int) -> Formula? {
+  sizes.last_where(size => size.from <= screen)?.value
+}
+
+// Whether the image has a pixel for each device pixel in the formula's width, fraction and all.
+spec fn looks_enough(image: Int, formula: Formula, screen: Int, density: Int) -> Bool {
+  image * 1000 >= formula.cap * density
+    or image * 1000 * formula.columns >= (screen - formula.overhead) * density
+}
+
+// A browser takes the smallest image that looks enough, or else the largest.
+spec fn fetched(
+  sizes: [Run<Formula>],
+  images: [ImageWidth],
+  screen: Int,
+  density: Int,
+) -> ImageWidth? {
+  formula = try in_force(sizes, screen)
+  if images.first_where(image => looks_enough(image, formula, screen, density)) is some(image) {
+    return image
+  }
+
+  images.last()
+}
+
+// The formula's width is the card's, or less than a pixel over it.
+spec fn rounds_to_card(formula: Formula, layout: Layout) -> Bool {
+  room = layout.screen - formula.overhead
+  formula.columns >= 1
+    and formula.cap >= layout.card
+    and room >= layout.card * formula.columns
+    and (formula.cap == layout.card or room < (layout.card + 1) * formula.columns)
+}
+
+// And at these densities, that fraction never makes an image look too small.
+spec fn is_faithful(
+  formula: Formula,
+  layout: Layout,
+  images: [ImageWidth],
+  densities: [Density],
+) -> Bool {
+  rounds_to_card(formula, layout) and every image in images {
+    every density in densities {
+      image * 1000 < layout.card * density or image * 1000 >= formula.cap * density
+    }
+  }
+}
+
+proof fn never_looks_wider(formula: Formula, layout: Layout, image: ImageWidth, density: Density) {
+  require rounds_to_card(formula, layout) and looks_enough(image, formula, layout.screen, density)
+  claim image * 1000 >= layout.card * density
+}
+
+// A visitor with any width in the range, and any density up to the highest that's expected, gets an
+// image with enough pixels. At an expected density, it's the very image that the page names.
+pub proof fn visitor_gets_planned_image(
+  survey: Survey,
+  screens: [Screen],
+  images: [ImageWidth],
+  screen: Int,
+  density: Density,
+) {
+  spec design = survey.design
+
+  require is_ascending(images) and is_sharp(images, design, sharpest(design, screens))
+  require design.covers(screen) and density <= sharpest(design, screens)
+
+  spec densities = expected_densities(design, screens)
+  spec card = lay_out(design, screen).card
+  spec got = fetched(sizes_for(survey, images, densities), images, screen, density)
+  claim got is some(image) and image * 1000 >= card * density
+  claim if densities.has(density) { got == image_for(images, need(card, density)) }
+
+  spec layout = lay_out(design, screen)
+  spec sizes = sizes_for(survey, images, densities)
+  if in_force(sizes, screen) is some(formula) {
+    fetches_by(formula, sizes, layout, images, densities, density)
+  }
+}
+
+proof fn fetches_by(
+  formula: Formula,
+  sizes: [Run<Formula>],
+  layout: Layout,
+  images: [ImageWidth],
+  densities: [Density],
+  density: Density,
+) {
+  require in_force(sizes, layout.screen) == formula
+    and is_faithful(formula, layout, images, densities)
+  require is_ascending(images) and layout.card <= 2000
+  require any image in images { image * 1000 >= layout.card * density }
+
+  spec got = fetched(sizes, images, layout.screen, density)
+  claim got is some(image) and image * 1000 >= layout.card * density
+  claim if densities.has(density) { got == image_for(images, need(layout.card, density)) }
+
+  prove every image in images {
+    if looks_enough(image, formula, layout.screen, density) {
+      image * 1000 >= layout.card * density
+    }
+  } by {
+    never_looks_wider(formula, layout, image, density)
+  }
+}

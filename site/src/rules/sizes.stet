@@ -1,0 +1,67 @@
+// The `sizes` of an exported image, which tell a browser how wide its card will be.
+//
+// `sizes` can't round down as the style sheet does. A card of 191 px may be given as 191.5, and at
+// 3× a browser would then pass over the 573 px image that was made for it. So each formula is
+// capped at the widest card that still gets the same images. `sizes="auto"` won't do instead, since
+// it may measure the card before the style sheet has come.
+import ./chooser { ImageWidth, is_ascending }
+import ./design { Design }
+import ./layout { Layout, lay_out }
+import ./plan { expected_densities, image_for, is_sharp, sharpest }
+import ./runs { Run, runs_of }
+import ./screens { Density, Screen, need }
+import ./survey { Shape, Survey, shape_of }
+
+part proofs/sizes
+
+// This stands for `min(cap, (100vw - overhead) / columns)`.
+pub data Formula { cap: Int, overhead: Int, columns: Int }
+
+// The width of everything in a row but the cards, with the margins at their least.
+pub fn overhead(design: Design, shape: Shape) -> Int {
+  sidebar = if shape.has_sidebar { design.sidebar_width + design.gap } else { 0 }
+  2 * design.margin + sidebar + (shape.columns - 1) * design.gap
+}
+
+// The formula for each stretch of widths, from the narrowest up.
+pub fn sizes_for(survey: Survey, images: [ImageWidth], densities: [Density]) -> List<Run<Formula>> {
+  spec design = survey.design
+  claim every screen in design.narrowest..=design.widest {
+    in_force(result, screen) is some(formula)
+      and is_faithful(formula, lay_out(design, screen), images, densities)
+  }
+
+  limits = limits_of(images, densities)
+  var formulas = survey.layouts.map(layout => formula_for(survey.design, layout, limits))
+
+  // Past the end of the range, the style sheet lets the cards go on growing.
+  last = formulas[formulas.size - 1]
+  formulas.push(Formula { ..last, cap: survey.design.max_card })
+  runs_of(survey.design.narrowest, formulas)
+}
+
+// The widest card that each image is enough for at each density, from the narrowest up.
+fn limits_of(images: [ImageWidth], densities: [Density]) -> List<Int> {
+  claim every image in images {
+    every density in densities { result.has(image * 1000 / density) }
+  }
+
+  claim is_sorted(result)
+
+  images.flat_map(image => densities.map(density => image * 1000 / density)).sorted()
+}
+
+fn formula_for(design: Design, layout: Layout, limits: [Int]) -> Formula {
+  proved require is_sorted(limits)
+    and design.covers(layout.screen)
+    and layout == lay_out(design, layout.screen)
+  claim rounds_to_card(result, layout)
+  claim every limit in limits { limit < layout.card or result.cap <= limit }
+
+  next = limits.get(limits.partition_point(limit => limit < layout.card))
+  Formula {
+    cap: min(next else design.max_card, design.max_card),
+    overhead: overhead(design, shape_of(layout)),
+    columns: layout.columns,
+  }
+}
