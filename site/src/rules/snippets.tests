@@ -1,6 +1,6 @@
 // The scripts in test/ check what Chromium makes of these.
 import ./design { Measures }
-import ./plan { best_plans, expected_densities, image_for }
+import ./plan { Budget, best_plans, expected_densities, image_for }
 import ./project { Project }
 import ./screens { Screen, need }
 
@@ -39,6 +39,69 @@ test "the markup lists the images, and the sizes from the widest screen down" {
       </div>
     </div>
     """
+}
+
+// The whole numbers in each line of the text that has this marker.
+fn figures(text: Str, marker: Str) -> List<List<Int>> {
+  text.lines().filter(line => line.contains(marker)).map(line => {
+    spaced = line.bytes.map(byte => if byte.is_digit() { byte } else { ' ' })
+    spaced.utf8_lossy().words().list().filter_map(word => word.to_int())
+  })
+}
+
+// These read the exported text as a browser would, so they can try far more designs than the
+// scripts do. The first gives the columns and the card's width.
+fn styled(survey: Survey) -> List<(Int, Int)> {
+  css = style_sheet(survey)
+  rules = figures(css, "--columns: ")
+  max_card = figures(css, "--card: ")[0][0]
+  survey.layouts.map(layout => {
+    rule = rules.last_where(it => it.size == 2 or it[0] <= layout.screen) else panic("no rule")
+    [columns, rest] = rule[rule.size - 2..] else panic("a rule has two variables")
+    (columns, min(max_card, (layout.screen - rest) / columns))
+  })
+}
+
+fn taken(sizes: [List<Int>], sources: [Int], screen: Int, density: Int) -> Int? {
+  size = try sizes.first_where(it => it.size == 4 or it[0] <= screen)
+  [cap, 100, rest, columns] = size[size.size - 4..] else return none
+  scaled_width = min(cap * columns, screen - rest) * density
+  sources.filter(source => source * 1000 * columns >= scaled_width).min()
+}
+
+test "the style sheet gives each width its columns and its card" (design: Design) {
+  survey = Survey(design)
+  expect styled(survey) == survey.layouts.map(layout => (layout.columns, layout.card))
+}
+
+type Visitor = (u16, Density)
+type Visitors = List<Visitor> where it.size <= 4
+
+test "the markup gives each width the image that the page names" (
+  design: Design,
+  visitors: Visitors,
+  budget: Budget,
+) {
+  // The widths are put inside the range, where the screens have a say in the images.
+  screens = visitors.map(((offset, density)) => Screen {
+    name: "",
+    width: design.narrowest + offset % (design.widest - design.narrowest + 1),
+    density,
+    visits: 1,
+  })
+
+  project = Project { design, screens, budget }
+  (html, images) = (markup_of(project), images_of(project))
+  sources = figures(html, ".jpg ").map(it => it[0])
+  expect figures(html, ".jpg ") == images.map(image => List.filled(2, Int(image)))
+
+  sizes = figures(html, "100vw")
+  for layout in Survey(design).layouts {
+    for density in expected_densities(design, screens) {
+      named = image_for(images, need(layout.card, density)) else panic("a plan serves every width")
+      expect taken(sizes, sources, layout.screen, density) == Int(named)
+    }
+  }
 }
 
 // What test/real_browser.py expects to measure at each width, as JSON.
