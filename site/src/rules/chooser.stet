@@ -34,6 +34,13 @@ pub spec fn is_ascending(images: [ImageWidth]) -> Bool {
   }
 }
 
+// Unlike `is_ascending`, this allows a number to come twice.
+pub spec fn is_sorted<T: Ordered>(numbers: [T]) -> Bool {
+  every later in 0..numbers.size {
+    every earlier in 0..later { numbers[earlier] <= numbers[later] }
+  }
+}
+
 pub spec fn is_in_order(demands: [Demand]) -> Bool {
   every later in 0..demands.size {
     every earlier in 0..later { demands[earlier].need <= demands[later].need }

@@ -32,6 +32,7 @@ pub spec fn fits(design: Design, screen: Int, columns: Int, card: Int) -> Bool {
 // The cards all have one width, so the pixels that they can't share go to the margins.
 pub fn lay_out(design: Design, screen: ScreenWidth) -> Layout {
   require design.covers(screen)
+  claim never panics
   claim result.screen == screen and result.gap == design.gap
   claim result.sidebar
     == if design.has_sidebar and screen >= design.sidebar_from { design.sidebar_width } else { 0 }
@@ -68,7 +69,8 @@ pub fn lay_out(design: Design, screen: ScreenWidth) -> Layout {
 
 // Where a column begins, from the left edge of the screen.
 pub fn Layout.column_left(self, column: Int) -> Int {
-  claim if column == @columns - 1 { result + @card + @right_margin == @screen }
+  // What's to its right fills the rest of the screen.
+  claim result + (@columns - column) * (@card + @gap) - @gap + @right_margin == @screen
 
   first = if @has_sidebar() { @left_margin + @sidebar + @gap } else { @left_margin }
   first + column * (@card + @gap)

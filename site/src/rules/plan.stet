@@ -1,6 +1,6 @@
 // The image widths for a design and its expected screens.
 import ./chooser {
-  Demand, ImageWidth, best_choices, is_ascending, is_in_order, sent, served, serves,
+  Demand, ImageWidth, best_choices, is_ascending, is_in_order, is_sorted, sent, served, serves,
 }
 import ./design { Design }
 import ./layout { lay_out }
@@ -58,7 +58,7 @@ pub fn expected_densities(design: Design, screens: [Screen]) -> List<Density> {
 pub fn image_for(images: [ImageWidth], needed: Int) -> ImageWidth? {
   claim (result is none) == every image in images { image < needed }
   claim if result is some(found) { found >= needed and found == served(images, needed) }
-  claim if is_ascending(images) and result is some(found) {
+  claim if is_sorted(images) and result is some(found) {
     every image in images { image < needed or image >= found }
   }
 

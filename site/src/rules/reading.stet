@@ -1,5 +1,5 @@
 // Reads screens' and images' figures, as they're typed or as an analytics report has them.
-import ./chooser { ImageWidth, Visits }
+import ./chooser { ImageWidth, Visits, is_sorted }
 import ./design { ScreenWidth }
 import ./screens { Density }
 import ./settings { read_whole }
@@ -34,6 +34,9 @@ pub fn read_visits(text: Str) -> Visits {
 
 // Reads a list such as "320, 640 960w", and returns its widths from the smallest up.
 pub fn read_image_widths(text: Str) -> List<ImageWidth>? {
+  // A card gets the first that's wide enough, so in any other order they'd seem to waste more.
+  claim if result is some(found) { found.size > 0 and is_sorted(found) }
+
   var widths = List<ImageWidth>()
   for word in text.replace(",", " ").replace("px", " ").words() {
     widths.push(try ImageWidth.of(try (word.strip_suffix("w") else word).to_int()))

@@ -68,6 +68,7 @@ fn column_runs(survey: Survey) -> List<Run<Int>> {
 // at any width. One is only missing if there's no such number on that side.
 pub fn tidier_counts(survey: Survey) -> List<ProductCount> {
   spec products = survey.design.products
+  claim never panics
   claim every count in result { is_tidy(survey, count) }
 
   // There's at most one on each side, and the lower comes first.
@@ -109,6 +110,7 @@ pub fn tidier_counts(survey: Survey) -> List<ProductCount> {
 
 // The highest limit on columns, up to the design's own, that leaves no last row half empty.
 pub fn tidier_limit(survey: Survey) -> ColumnLimit {
+  claim never panics
   claim result <= survey.design.max_columns and is_tidy_within(survey, result)
   claim every higher in result + 1..=survey.design.max_columns {
     not is_tidy_within(survey, higher)

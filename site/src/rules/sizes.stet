@@ -4,7 +4,7 @@
 // 3× a browser would then pass over the 573 px image that was made for it. So each formula is
 // capped at the widest card that still gets the same images. `sizes="auto"` won't do instead, since
 // it may measure the card before the style sheet has come.
-import ./chooser { ImageWidth, is_ascending }
+import ./chooser { ImageWidth, is_ascending, is_sorted }
 import ./design { Design }
 import ./layout { Layout, lay_out }
 import ./plan { expected_densities, image_for, is_sharp, sharpest }
@@ -26,6 +26,7 @@ pub fn overhead(design: Design, shape: Shape) -> Int {
 // The formula for each stretch of widths, from the narrowest up.
 pub fn sizes_for(survey: Survey, images: [ImageWidth], densities: [Density]) -> List<Run<Formula>> {
   spec design = survey.design
+  claim never panics
   claim every screen in design.narrowest..=design.widest {
     in_force(result, screen) is some(formula)
       and is_faithful(formula, lay_out(design, screen), images, densities)

@@ -14,6 +14,7 @@ pub type Survey { pub readonly design: Design, pub readonly layouts: List<Layout
   claim every i, layout in @layouts { layout == lay_out(@design, @design.narrowest + i) }
 
 pub fn Survey.new(design: Design) -> Survey {
+  claim never panics
   claim result.design == design
 
   var layouts = List<Layout>()

@@ -1,7 +1,7 @@
 // Adds up what a set of images costs the expected screens.
-import ./chooser { ImageWidth }
+import ./chooser { ImageWidth, served }
 import ./design { Design }
-import ./plan { image_for, need_on, needed_pixels, waste }
+import ./plan { image_for, is_sharp, need_on, needed_pixels, sharpest, waste }
 import ./screens { Screen }
 
 // The pixels in one card's image, over all the expected visits.
@@ -21,6 +21,9 @@ pub fn tally_of(images: [ImageWidth], design: Design, screens: [Screen]) -> Tall
   claim (result is none) == any screen in screens {
     design.covers(screen.width) and every image in images { image < need_on(design, screen) }
   }
+
+  // The page relies on this, both for the chosen widths and for one's own.
+  claim if is_sharp(images, design, sharpest(design, screens)) { result is not none }
 
   claim if result is some(tally) { tally.wasted == waste(images, design, screens) }
   claim if result is some(tally) { tally.needed == needed_pixels(design, screens) }
@@ -44,6 +47,14 @@ pub fn visits_to(
   design: Design,
   screens: [Screen],
 ) -> Int {
+  claim result == screens.sum(screen => {
+    if design.covers(screen.width) and served(images, need_on(design, screen)) == image {
+      Int(screen.visits)
+    } else {
+      0
+    }
+  })
+
   screens.sum(screen => {
     gets_it = design.covers(screen.width) and image_for(images, need_on(design, screen)) == image
     if gets_it { Int(screen.visits) } else { 0 }

@@ -17,6 +17,7 @@ pub type Warning = Run<Problem>
 
 pub fn warnings_for(survey: Survey) -> List<Warning> {
   spec design = survey.design
+  claim never panics
 
   // Each warning is true of just the widths that it names, and its figures are right.
   claim every warning in result { is_true(design, warning) }

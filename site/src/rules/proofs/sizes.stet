@@ -2,12 +2,6 @@
 // test/real_images.py checks that Chromium does as this says.
 part of sizes
 
-spec fn is_sorted(limits: [Int]) -> Bool {
-  every later in 0..limits.size {
-    every earlier in 0..later { limits[earlier] <= limits[later] }
-  }
-}
-
 // The sizes are written from the widest screen down, and the first whose `min-width` is met wins.
 spec fn in_force(sizes: [Run<Formula>], screen: Int) -> Formula? {
   sizes.last_where(size => size.from <= screen)?.value
