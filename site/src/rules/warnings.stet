@@ -100,7 +100,6 @@ fn lost_columns(survey: Survey) -> List<Warning> {
 
   // Columns that have come back aren't lost again, so the only stretch is the one at the sidebar.
   prove every run in runs { run.from == from and after < before } by {
-    prove run.from >= from and lay_out(design, run.from).columns < before
     if run.from > from { columns_only_grow(design, run.from - 1, run.from) }
   }
 

@@ -51,11 +51,6 @@ spec fn is_faithful(
   }
 }
 
-proof fn never_looks_wider(formula: Formula, layout: Layout, image: ImageWidth, density: Density) {
-  require rounds_to_card(formula, layout) and looks_enough(image, formula, layout.screen, density)
-  claim image * 1000 >= layout.card * density
-}
-
 // A visitor with any width in the range, and any density up to the highest that's expected, gets an
 // image with enough pixels. At an expected density, it's the very image that the page names.
 pub proof fn visitor_gets_planned_image(
@@ -104,7 +99,5 @@ proof fn fetches_by(
     if looks_enough(image, formula, layout.screen, density) {
       image * 1000 >= layout.card * density
     }
-  } by {
-    never_looks_wider(formula, layout, image, density)
   }
 }
