@@ -35,40 +35,60 @@ shows the last design that worked.
 - The largest image covers the widest card in the range at the highest expected density, or at 1× if
   that's higher. So it may get none of the expected visits. A screen outside the range is left out.
 - Screen widths are those of media queries, which include a scroll bar. In the exported CSS, a
-  scroll bar comes out of the margins. Where they're too narrow for it, the cards give up the rest.
+  scroll bar comes out of the margins. Where they're too narrow for it, the cards give up the rest,
+  down to nothing. If a site forces a scroll bar on its `html`, Chromium takes it out of `100vw`, and
+  so out of the cards. A scroll bar never makes a card wider, so its image stays sharp.
 - The exported `sizes` depend only on the screen, so it doesn't matter when the style sheet arrives.
-  They have an entry wherever an expected density moves to another image, so more densities make
-  them longer. At any other density, a card can be taken for less than a pixel wider than it is.
+  They have an entry wherever an expected density moves to another image. That's about 40 for the
+  first example, and can be hundreds for a report with dozens of densities. At any other density, a
+  card can be taken for wider than it is, by less than a pixel, and so get the next larger image.
 
 ## The rules, and what's proved
 
-These are proved for every design and every list of screens, in site/src/rules.
+These are proved for every design and every list of screens, in site/src/rules. Each is about the
+values that the page works out, and stops before they're drawn or written as text.
 
 - **The widths add up.** Margins, sidebar, cards and gaps add up to the screen width, in whole
   pixels. The columns are as many as fit, and the cards as wide as fit, within the design's limits.
   (layout.stet)
 - **Every width is checked.** Each width in the range is laid out. The bands between breakpoints
   cover them all, and each has the right number of columns for every width in it. Columns are only
-  ever lost where the sidebar appears, and such a loss is always found. (survey.stet, layout.stet,
-  warnings.stet)
-- **Half-empty rows are found at just the widths that have them,** and the number of products that's
-  offered in their place has none. (rows.stet)
+  ever lost where the sidebar appears. (survey.stet, layout.stet)
+- **The warnings are true, and none is missing or repeated.** That holds for squeezed cards,
+  half-empty rows, lost columns and capped cards. Each warning covers just the widths that have its
+  problem, and its figures are right. One about lost columns begins at the loss, and lasts until
+  they're all back or the range ends. (warnings.stet, with the meanings in proofs/warnings.stet)
+- **The remedies work, and are the nearest.** Once one is taken, no last row is half empty at any
+  width. The numbers of products are the nearest below and above the design's that would do, and one
+  is only missing if there's none on that side from 1 to 500. The limit on columns is the highest
+  that would do, up to the design's own. (rows.stet)
 - **No card gets an image smaller than it needs,** at any width in the range, and at any density up
   to the highest that's expected. (plan.stet)
-- **The image widths are the best there are.** No set of as many widths or fewer that keeps that
-  rule wastes fewer pixels on the expected screens, and the count of wasted pixels is right.
-  (chooser.stet, plan.stet, tally.stet)
+- **A visitor gets such an image from the exported `sizes`,** and at an expected density it's the one
+  that the page names. This assumes a screen of whole pixels, and a browser that takes the smallest
+  image that `sizes` calls for. A real one may reuse a larger image that it has, or take a smaller
+  one to save data. (sizes.stet, with that browser in proofs/sizes.stet)
+- **The image widths are the best there are.** No set of as many widths or fewer that keeps every
+  card sharp wastes fewer pixels on the expected screens. The counts of wasted pixels, and of the
+  visits that get each image, are right. (chooser.stet, plan.stet, tally.stet)
+
+Working out the layouts, the warnings, the remedies and the `sizes` is also proved never to panic.
+The rules about choosing and counting images hold whenever those give an answer. That the counts
+don't overflow is checked at run time, and tested at the limits.
 
 ## What's only tested
 
-- All that's drawn or worded: the sketch, the charts, the tables, the percentages, and the list of
-  warnings that's made from what was found. Page tests read these back.
-- The warnings about squeezed and capped cards, and that the offered limit on columns clears the
-  half-empty rows once it's applied.
+- All that's drawn or worded: the sketch, the charts, the tables, the percentages and the warnings'
+  sentences. Page tests read these back, and press the remedies' buttons.
 - Reading what's typed or pasted, saving, Undo and links.
-- The exported code. test/real_browser.py lays it out in Chromium at every width of seven designs,
-  with and without a scroll bar, and compares it with the page's own answers.
-  test/real_images.py checks which image Chromium fetches.
+- The text of the exported CSS and HTML. snippets.tests reads it back for generated designs and
+  screens, and works out each width's columns, card and image.
+- What Chromium makes of that text. No other browser is tried.
+  - test/real_browser.py lays it out at every width of seven designs, with no scroll bar and with one
+    of 15 px, and compares it with the page's own answers.
+  - test/real_images.py checks the image that's chosen at every width of two projects, at each
+    expected density and at one other. It also opens each expected screen with the style sheet
+    arriving late, and checks that only the named image is fetched.
 
 To check it all, run `stet prove --thorough` and `stet test --thorough --scripts`.
 
