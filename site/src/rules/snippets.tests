@@ -51,14 +51,14 @@ fn figures(text: Str, marker: Str) -> List<List<Int>> {
 
 // These read the exported text as a browser would, so they can try far more designs than the
 // scripts do. The first gives the columns and the card's width.
-fn styled(survey: Survey) -> List<(Int, Int)> {
+fn styled(survey: Survey, screens: [Int]) -> List<(Int, Int)> {
   css = style_sheet(survey)
   rules = figures(css, "--columns: ")
   max_card = figures(css, "--card: ")[0][0]
-  survey.layouts.map(layout => {
-    rule = rules.last_where(it => it.size == 2 or it[0] <= layout.screen) else panic("no rule")
+  screens.map(screen => {
+    rule = rules.last_where(it => it.size == 2 or it[0] <= screen) else panic("no rule")
     [columns, rest] = rule[rule.size - 2..] else panic("a rule has two variables")
-    (columns, min(max_card, (layout.screen - rest) / columns))
+    (columns, min(max_card, (screen - rest) / columns))
   })
 }
 
@@ -71,7 +71,18 @@ fn taken(sizes: [List<Int>], sources: [Int], screen: Int, density: Int) -> Int? 
 
 test "the style sheet gives each width its columns and its card" (design: Design) {
   survey = Survey(design)
-  expect styled(survey) == survey.layouts.map(layout => (layout.columns, layout.card))
+  expect styled(survey, survey.layouts.map(layout => Int(layout.screen)))
+    == survey.layouts.map(layout => (layout.columns, layout.card))
+}
+
+test "a monitor that's wider than the range gets no card that's wider than its image" {
+  project = Project {
+    design: Measures { narrowest: 1024, widest: 1920 },
+    screens: [Screen { name: "", width: 1920, density: 1000, visits: 1 }],
+  }
+
+  expect images_of(project) == [164, 198]
+  expect styled(Survey(project.design), [2560, 3840]) == [(9, 198), (9, 198)]
 }
 
 type Visitor = (u16, Density)
