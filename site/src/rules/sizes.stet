@@ -5,7 +5,7 @@
 // capped at the widest card that still gets the same images. `sizes="auto"` won't do instead, since
 // it may measure the card before the style sheet has come.
 import ./chooser { ImageWidth, is_ascending, is_sorted }
-import ./design { Design }
+import ./design { Design, ScreenWidth }
 import ./layout { Layout, lay_out }
 import ./plan { expected_densities, image_for, is_sharp, sharpest }
 import ./runs { Run, runs_of }
@@ -23,6 +23,13 @@ pub fn overhead(design: Design, shape: Shape) -> Int {
   2 * design.margin + sidebar + (shape.columns - 1) * design.gap
 }
 
+// The exported style sheet lets no card be wider than this, on any screen.
+pub fn card_limit(survey: Survey) -> Int {
+  claim every layout in survey.layouts { layout.card <= result <= survey.design.max_card }
+
+  survey.design.max_card
+}
+
 // The formula for each stretch of widths, from the narrowest up.
 pub fn sizes_for(survey: Survey, images: [ImageWidth], densities: [Density]) -> List<Run<Formula>> {
   spec design = survey.design
@@ -32,12 +39,19 @@ pub fn sizes_for(survey: Survey, images: [ImageWidth], densities: [Density]) -> 
       and is_faithful(formula, lay_out(design, screen), images, densities)
   }
 
+  // A visitor's screen may be outside the range, and its card is never taken for narrower than it
+  // is.
+  claim every screen: ScreenWidth {
+    in_force(result, screen) is some(formula)
+      and is_no_narrower(formula, screen, styled_card(survey, screen))
+  }
+
   limits = limits_of(images, densities)
   var formulas = survey.layouts.map(layout => formula_for(survey.design, layout, limits))
 
   // Past the end of the range, the style sheet lets the cards go on growing.
   last = formulas[formulas.size - 1]
-  formulas.push(Formula { ..last, cap: survey.design.max_card })
+  formulas.push(Formula { ..last, cap: card_limit(survey) })
   runs_of(survey.design.narrowest, formulas)
 }
 
@@ -57,6 +71,7 @@ fn formula_for(design: Design, layout: Layout, limits: [Int]) -> Formula {
     and design.covers(layout.screen)
     and layout == lay_out(design, layout.screen)
   claim rounds_to_card(result, layout)
+  claim result.columns == layout.columns and result.overhead == overhead(design, shape_of(layout))
   claim every limit in limits { limit < layout.card or result.cap <= limit }
 
   next = limits.get(limits.partition_point(limit => limit < layout.card))

@@ -3,14 +3,14 @@ import ./chooser { ImageWidth }
 import ./design { Design }
 import ./runs { Run }
 import ./screens { Density }
-import ./sizes { Formula, overhead, sizes_for }
+import ./sizes { Formula, card_limit, overhead, sizes_for }
 import ./survey { Band, Survey }
 
 // Each band has a media query. A grid that used `auto-fill` would give cards fractions of a pixel.
 pub fn style_sheet(survey: Survey) -> Text {
   design = survey.design
   bands = survey.bands()
-  var css = base_rules(design, bands[0])
+  var css = base_rules(design, bands[0], card_limit(survey))
   for band in bands[1..] {
     css.add("\n@media (min-width: {band.from}px) \{ .shop \{ {variables(design, band)} } }")
   }
@@ -26,12 +26,12 @@ fn variables(design: Design, band: Band) -> Text {
   "--columns: {band.value.columns}; --overhead: {overhead(design, band.value)}px;"
 }
 
-fn base_rules(design: Design, first: Band) -> Text {
+fn base_rules(design: Design, first: Band, widest_card: Int) -> Text {
   """
     .shop \{
       {variables(design, first)}
       --room: calc(100vw + 0.01px - var(--overhead)); /* 100vw can come out a hair short. */
-      --card: min({design.max_card}px, round(down, var(--room) / var(--columns), 1px));
+      --card: min({widest_card}px, round(down, var(--room) / var(--columns), 1px));
       --spare: calc(100% - var(--overhead) - var(--columns) * var(--card));
       display: flex;
       gap: {design.gap}px;

@@ -2,9 +2,25 @@
 // test/real_images.py checks that Chromium does as this says.
 part of sizes
 
+// The card that the exported style sheet draws. A screen outside the range gets the columns and the
+// sidebar of the nearest one inside it.
+spec fn styled_card(survey: Survey, screen: Int) -> Int {
+  design = survey.design
+  nearest = lay_out(design, screen.clamp(design.narrowest, design.widest))
+  min(card_limit(survey), (screen - overhead(design, shape_of(nearest))) / nearest.columns)
+}
+
+// Inside the range, that's the card that the page shows.
+pub proof fn style_sheet_draws_planned_card(survey: Survey, screen: Int) {
+  require survey.design.covers(screen)
+  claim styled_card(survey, screen) == lay_out(survey.design, screen).card
+}
+
 // The sizes are written from the widest screen down, and the first whose `min-width` is met wins.
+// The narrowest has no `min-width`.
 spec fn in_force(sizes: [Run<Formula>], screen: Int) -> Formula? {
-  sizes.last_where(size => size.from <= screen)?.value
+  narrowest = try sizes.first()
+  sizes.last_where(size => size.from <= max(screen, narrowest.from))?.value
 }
 
 // Whether the image has a pixel for each device pixel in the formula's width, fraction and all.
@@ -26,6 +42,12 @@ spec fn fetched(
   }
 
   images.last()
+}
+
+// The formula's width is at least the card's, if there's room for a card at all.
+spec fn is_no_narrower(formula: Formula, screen: Int, card: Int) -> Bool {
+  formula.columns >= 1
+    and (card <= 0 or (formula.cap >= card and screen - formula.overhead >= card * formula.columns))
 }
 
 // The formula's width is the card's, or less than a pixel over it.
@@ -76,6 +98,28 @@ pub proof fn visitor_gets_planned_image(
   if in_force(sizes, screen) is some(formula) {
     fetches_by(formula, sizes, layout, images, densities, density)
   }
+}
+
+// No visitor gets a blurry card from the exported code, whether or not their screen is in the
+// range.
+pub proof fn no_screen_gets_a_blurry_card(
+  survey: Survey,
+  screens: [Screen],
+  images: [ImageWidth],
+  screen: ScreenWidth,
+  density: Density,
+) {
+  spec design = survey.design
+
+  require is_ascending(images) and is_sharp(images, design, sharpest(design, screens))
+  require density <= sharpest(design, screens)
+
+  spec sizes = sizes_for(survey, images, expected_densities(design, screens))
+  spec card = styled_card(survey, screen)
+  claim fetched(sizes, images, screen, density) is some(image) and image * 1000 >= card * density
+
+  // Some image is enough, so the largest is.
+  prove any image in images { image * 1000 >= card * density }
 }
 
 proof fn fetches_by(
