@@ -34,6 +34,9 @@ shows the last design that worked.
   square images, and any other fixed shape gives the same widths and percentages.
 - The largest image covers the widest card in the range at the highest expected density, or at 1× if
   that's higher. So it may get none of the expected visits. A screen outside the range is left out.
+- In the exported code, a screen outside the range has the columns and the sidebar of the nearest
+  one inside it. Its cards grow no wider than the widest in the range, even if the design's maximum
+  would allow it, since there's no image for them.
 - Screen widths are those of media queries, which include a scroll bar. In the exported CSS, a
   scroll bar comes out of the margins. Where they're too narrow for it, the cards give up the rest,
   down to nothing. If a site forces a scroll bar on its `html`, Chromium takes it out of `100vw`, and
@@ -64,10 +67,11 @@ values that the page works out, and stops before they're drawn or written as tex
   that would do, up to the design's own. (rows.stet)
 - **No card gets an image smaller than it needs,** at any width in the range, and at any density up
   to the highest that's expected. (plan.stet)
-- **A visitor gets such an image from the exported `sizes`,** and at an expected density it's the one
-  that the page names. This assumes a screen of whole pixels, and a browser that takes the smallest
-  image that `sizes` calls for. A real one may reuse a larger image that it has, or take a smaller
-  one to save data. (sizes.stet, with that browser in proofs/sizes.stet)
+- **A visitor gets such an image from the exported `sizes`,** on any screen from 200 to 7680 px,
+  whether or not it's in the range. In the range and at an expected density, it's the one that the
+  page names. This assumes a screen of whole pixels, and a browser that takes the smallest image
+  that `sizes` calls for. A real one may reuse a larger image that it has, or take a smaller one to
+  save data. (sizes.stet, with that browser and the style sheet's cards in proofs/sizes.stet)
 - **The image widths are the best there are.** No set of as many widths or fewer that keeps every
   card sharp wastes fewer pixels on the expected screens. The counts of wasted pixels, and of the
   visits that get each image, are right. (chooser.stet, plan.stet, tally.stet)
@@ -86,9 +90,10 @@ don't overflow is checked at run time, and tested at the limits.
 - What Chromium makes of that text. No other browser is tried.
   - test/real_browser.py lays it out at every width of seven designs, with no scroll bar and with one
     of 15 px, and compares it with the page's own answers.
-  - test/real_images.py checks the image that's chosen at every width of two projects, at each
-    expected density and at one other. It also opens each expected screen with the style sheet
-    arriving late, and checks that only the named image is fetched.
+  - test/real_images.py checks the image that's chosen at every width of three projects, and at
+    some outside their ranges, at each expected density and at one other. It also opens each
+    expected screen with the style sheet arriving late, and checks that only the named image is
+    fetched.
 
 To check it all, run `stet prove --thorough` and `stet test --thorough --scripts`.
 

@@ -1,6 +1,6 @@
 #!/usr/bin/env python3
 """Checks which image Chromium takes from the exported HTML. It has to be the one that the page
-names, and as wide as the card that Chromium lays out."""
+names, and as wide as the card that Chromium lays out, even on a screen outside the range."""
 import concurrent.futures
 import functools
 import json
@@ -22,9 +22,14 @@ PROJECTS = [
       ],
       budget: 8,
     }""".replace("\n", " "),
+    # No card in this range comes near the design's maximum.
+    """Project {
+      design: Measures { narrowest: 1024, widest: 1400 },
+      screens: [Screen { name: "", width: 1366, density: 2000, visits: 5 }],
+    }""".replace("\n", " "),
 ]
 
-# A density that neither project expects. It needs enough pixels, and has no image named for it.
+# A density that no project expects. It needs enough pixels, and has no image named for it.
 UNEXPECTED = 1750
 
 # A frame has a whole number of device pixels. This rounds up, so that it's never under `screen`.
@@ -83,15 +88,15 @@ def flags_for(density):
 
 
 def sweep(css, html, density, cards, named):
-    screens = list(cards)
+    screens = [*cards, *(screen for screen in range(400, 4000, 50) if screen not in cards)]
     found = browser.run(SWEEP, {"css": css, "html": html, "screens": screens}, flags_for(density))
     for screen, (address, measured) in zip(screens, found, strict=True):
-        image, card = width_of(address), cards[screen]
+        image, card = width_of(address), cards.get(screen, round(measured))
         if abs(measured - card) > 0.02:
             yield f"at {screen} px, the card is {measured} px and not {card}"
         if image * 1000 < card * density:
             yield f"at {screen} px, a card of {card} px takes only {image}"
-        if named and image != named[screen]:
+        if named and screen in cards and image != named[screen]:
             yield f"at {screen} px, it takes {image} and not {named[screen]}"
 
 

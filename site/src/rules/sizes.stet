@@ -8,7 +8,7 @@ import ./chooser { ImageWidth, is_ascending, is_sorted }
 import ./design { Design, ScreenWidth }
 import ./layout { Layout, lay_out }
 import ./plan { expected_densities, image_for, is_sharp, sharpest }
-import ./runs { Run, runs_of }
+import ./runs { Run, are_in_order, are_runs_of, runs_of }
 import ./screens { Density, Screen, need }
 import ./survey { Shape, Survey, shape_of }
 
@@ -23,11 +23,12 @@ pub fn overhead(design: Design, shape: Shape) -> Int {
   2 * design.margin + sidebar + (shape.columns - 1) * design.gap
 }
 
-// The exported style sheet lets no card be wider than this, on any screen.
+// The exported style sheet lets no card be wider than this, on any screen. It may be under the
+// design's maximum, since past the end of the range there's no image for a card that grows further.
 pub fn card_limit(survey: Survey) -> Int {
   claim every layout in survey.layouts { layout.card <= result <= survey.design.max_card }
 
-  survey.design.max_card
+  survey.with_widest_card().card
 }
 
 // The formula for each stretch of widths, from the narrowest up.
@@ -37,22 +38,41 @@ pub fn sizes_for(survey: Survey, images: [ImageWidth], densities: [Density]) -> 
   claim every screen in design.narrowest..=design.widest {
     in_force(result, screen) is some(formula)
       and is_faithful(formula, lay_out(design, screen), images, densities)
+      and shares_row(formula, design, lay_out(design, screen))
   }
 
-  // A visitor's screen may be outside the range, and its card is never taken for narrower than it
-  // is.
+  // A visitor's screen may be outside the range.
   claim every screen: ScreenWidth {
-    in_force(result, screen) is some(formula)
-      and is_no_narrower(formula, screen, styled_card(survey, screen))
+    if screen < design.narrowest {
+      in_force(result, screen) == in_force(result, design.narrowest)
+    }
+  }
+
+  claim every screen: ScreenWidth {
+    if screen > design.widest {
+      in_force(result, screen) is some(formula)
+        and formula.cap == card_limit(survey)
+        and shares_row(formula, design, lay_out(design, design.widest))
+    }
   }
 
   limits = limits_of(images, densities)
-  var formulas = survey.layouts.map(layout => formula_for(survey.design, layout, limits))
+  widest_card = card_limit(survey)
+  var formulas =
+    survey.layouts.map(layout => formula_for(survey.design, layout, limits, widest_card))
+  prove every i, formula in formulas { is_faithful(formula, survey.layouts[i], images, densities) }
 
-  // Past the end of the range, the style sheet lets the cards go on growing.
+  // Past the end of the range, the cards go on growing up to the style sheet's limit.
   last = formulas[formulas.size - 1]
-  formulas.push(Formula { ..last, cap: card_limit(survey) })
-  runs_of(survey.design.narrowest, formulas)
+  formulas.push(Formula { ..last, cap: widest_card })
+  sizes = runs_of(survey.design.narrowest, formulas)
+  prove every screen: ScreenWidth {
+    in_force(sizes, screen) == formulas[(screen - design.narrowest).clamp(0, formulas.size - 1)]
+  } by {
+    nearest_is_in_force(sizes, design.narrowest, formulas, screen)
+  }
+
+  sizes
 }
 
 // The widest card that each image is enough for at each density, from the narrowest up.
@@ -66,17 +86,17 @@ fn limits_of(images: [ImageWidth], densities: [Density]) -> List<Int> {
   images.flat_map(image => densities.map(density => image * 1000 / density)).sorted()
 }
 
-fn formula_for(design: Design, layout: Layout, limits: [Int]) -> Formula {
+fn formula_for(design: Design, layout: Layout, limits: [Int], widest_card: Int) -> Formula {
   proved require is_sorted(limits)
     and design.covers(layout.screen)
     and layout == lay_out(design, layout.screen)
-  claim rounds_to_card(result, layout)
-  claim result.columns == layout.columns and result.overhead == overhead(design, shape_of(layout))
+    and layout.card <= widest_card <= design.max_card
+  claim rounds_to_card(result, layout) and shares_row(result, design, layout)
   claim every limit in limits { limit < layout.card or result.cap <= limit }
 
   next = limits.get(limits.partition_point(limit => limit < layout.card))
   Formula {
-    cap: min(next else design.max_card, design.max_card),
+    cap: min(next else widest_card, widest_card),
     overhead: overhead(design, shape_of(layout)),
     columns: layout.columns,
   }

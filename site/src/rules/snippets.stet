@@ -31,6 +31,7 @@ fn base_rules(design: Design, first: Band, widest_card: Int) -> Text {
     .shop \{
       {variables(design, first)}
       --room: calc(100vw + 0.01px - var(--overhead)); /* 100vw can come out a hair short. */
+      /* The images are made for cards of up to {widest_card}px. */
       --card: min({widest_card}px, round(down, var(--room) / var(--columns), 1px));
       --spare: calc(100% - var(--overhead) - var(--columns) * var(--card));
       display: flex;

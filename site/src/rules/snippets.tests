@@ -30,11 +30,11 @@ test "the markup lists the images, and the sizes from the widest screen down" {
         <img alt="" loading="lazy" src="product-400.jpg" width="400" height="400"
           srcset="product-180.jpg 180w,
             product-400.jpg 400w"
-          sizes="(min-width: 1080px) min(280px, (100vw - 356px) / 4),
+          sizes="(min-width: 1080px) min(198px, (100vw - 356px) / 4),
             (min-width: 1024px) min(180px, (100vw - 356px) / 4),
-            (min-width: 1001px) min(280px, (100vw - 96px) / 5),
+            (min-width: 1001px) min(198px, (100vw - 96px) / 5),
             (min-width: 876px) min(180px, (100vw - 96px) / 5),
-            (min-width: 804px) min(280px, (100vw - 80px) / 4),
+            (min-width: 804px) min(198px, (100vw - 80px) / 4),
             min(180px, (100vw - 80px) / 4)">
       </div>
     </div>
@@ -88,7 +88,7 @@ test "a monitor that's wider than the range gets no card that's wider than its i
 type Visitor = (u16, Density)
 type Visitors = List<Visitor> where it.size <= 4
 
-test "the markup gives each width the image that the page names" (
+test "the markup gives each width the image that the page names, and a sharp one outside the range" (
   design: Design,
   visitors: Visitors,
   budget: Budget,
@@ -111,6 +111,14 @@ test "the markup gives each width the image that the page names" (
     for density in expected_densities(design, screens) {
       named = image_for(images, need(layout.card, density)) else panic("a plan serves every width")
       expect taken(sizes, sources, layout.screen, density) == Int(named)
+    }
+  }
+
+  outside = [200, design.narrowest - 1, design.widest + 1, design.widest + 99, 2 * design.widest]
+  for i, (_, card) in styled(Survey(design), outside) {
+    for density in expected_densities(design, screens) {
+      expect taken(sizes, sources, outside[i], density) is some(image)
+        and image * 1000 >= card * density
     }
   }
 }

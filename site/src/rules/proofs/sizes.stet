@@ -23,6 +23,16 @@ spec fn in_force(sizes: [Run<Formula>], screen: Int) -> Formula? {
   sizes.last_where(size => size.from <= max(screen, narrowest.from))?.value
 }
 
+proof fn nearest_is_in_force(sizes: [Run<Formula>], first: Int, formulas: [Formula], screen: Int) {
+  require formulas.size > 0 and are_runs_of(sizes, first, formulas) and are_in_order(sizes)
+  claim in_force(sizes, screen) == formulas[(screen - first).clamp(0, formulas.size - 1)]
+
+  spec nearest = screen.clamp(first, first + formulas.size - 1)
+  prove any size in sizes { size.has(first) }
+  prove sizes[0].from == first
+  prove any size in sizes { size.has(nearest) }
+}
+
 // Whether the image has a pixel for each device pixel in the formula's width, fraction and all.
 spec fn looks_enough(image: Int, formula: Formula, screen: Int, density: Int) -> Bool {
   image * 1000 >= formula.cap * density
@@ -42,6 +52,11 @@ spec fn fetched(
   }
 
   images.last()
+}
+
+// The formula shares out the same row as the style sheet does for this layout.
+spec fn shares_row(formula: Formula, design: Design, layout: Layout) -> Bool {
+  formula.columns == layout.columns and formula.overhead == overhead(design, shape_of(layout))
 }
 
 // The formula's width is at least the card's, if there's room for a card at all.
@@ -119,7 +134,38 @@ pub proof fn no_screen_gets_a_blurry_card(
   claim fetched(sizes, images, screen, density) is some(image) and image * 1000 >= card * density
 
   // Some image is enough, so the largest is.
-  prove any image in images { image * 1000 >= card * density }
+  spec widest = survey.with_widest_card()
+  prove card <= widest.card and widest == survey.at(widest.screen)
+  prove any image in images { image * 1000 >= widest.card * sharpest(design, screens) }
+  prove card * density <= widest.card * sharpest(design, screens)
+
+  // And one that looks enough is enough.
+  spec nearest = screen.clamp(design.narrowest, design.widest)
+  prove in_force(sizes, nearest) is some(formula)
+    and rounds_to_card(formula, lay_out(design, nearest))
+    and shares_row(formula, design, lay_out(design, nearest))
+  if in_force(sizes, screen) is some(formula) {
+    prove shares_row(formula, design, lay_out(design, nearest))
+    prove is_no_narrower(formula, screen, card)
+    fetches_enough(formula, sizes, images, screen, card, density)
+  }
+}
+
+proof fn fetches_enough(
+  formula: Formula,
+  sizes: [Run<Formula>],
+  images: [ImageWidth],
+  screen: Int,
+  card: Int,
+  density: Density,
+) {
+  require in_force(sizes, screen) == formula and is_no_narrower(formula, screen, card)
+  require is_ascending(images) and any image in images { image * 1000 >= card * density }
+  claim fetched(sizes, images, screen, density) is some(image) and image * 1000 >= card * density
+
+  prove every image in images {
+    if looks_enough(image, formula, screen, density) { image * 1000 >= card * density }
+  }
 }
 
 proof fn fetches_by(
