@@ -34,3 +34,15 @@ test "a link that's cut short changes nothing" {
   expect tab.value("Gap") == "16"
     and tab.is_visible("That link is damaged, so nothing was changed.")
 }
+
+test "one's own project is still there after a link's tab has been closed" {
+  own = open_tab("/")
+  own.type("Gap", "30")
+  own.press("tab")
+  open_tab(copied_address()).close()
+
+  own.reload()
+  expect own.value("Gap") == "4"
+  own.click("Bring it back")
+  expect own.value("Gap") == "30" and own.is_visible("10,000 visits from 14 screens.")
+}
