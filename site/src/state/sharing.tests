@@ -1,4 +1,6 @@
-import test_tabs { open_tab }
+import test_tabs { css, open_tab }
+import ../rules/design { Measures, Spacing }
+import ../rules/project { Project }
 
 with test_tabs
 
@@ -45,4 +47,43 @@ test "one's own project is still there after a link's tab has been closed" {
   expect own.value("Gap") == "4"
   own.click("Bring it back")
   expect own.value("Gap") == "30" and own.is_visible("10,000 visits from 14 screens.")
+}
+
+type LinkedGap = Spacing where it <= 1
+type Step = change_gap | follow(LinkedGap) | follow_elsewhere(LinkedGap) | reload
+type Steps = List<Step> where it.size <= 6
+
+fn address_of(gap: LinkedGap) -> Text { "/#{Project { design: Measures { gap } }.fragment()}" }
+
+// Each project here is known by its gap, and no two that are made by hand have the same one.
+test "whatever links are opened, each project that was made by hand can be got back" (
+  steps: Steps,
+) {
+  set_time_limit(120s)
+  tab = open_tab("/")
+  var made = List<Text>(), in_hand: Text? = none
+  for i, step in steps {
+    match step {
+      :change_gap => {
+        in_hand = "{20 + i}"
+        tab.type("Gap", "{20 + i}")
+        tab.press("tab")
+      }
+      :follow(gap) => tab.visit(address_of(gap))
+      :follow_elsewhere(gap) => open_tab(address_of(gap)).close()
+      :reload => tab.reload()
+    }
+
+    if step is (:follow(_) | :follow_elsewhere(_)) and in_hand.take() is some(gap) {
+      made.push(gap)
+    }
+  }
+
+  tab.reload()
+  if in_hand is some(gap) { expect tab.value("Gap") == gap }
+  expect tab.count(css(".set-aside li")) == made.size
+  for gap in made {
+    tab.click(css(".set-aside li:first-child button", text: "Bring it back"))
+    expect tab.value("Gap") == gap
+  }
 }
