@@ -20,6 +20,9 @@ no server. It's written in Stet, whose pages are experimental, and has only been
 Work is saved in the browser, and there's Undo. While an entry is wrong, the page says why, and
 shows the last design that worked.
 
+Opening a link sets your own project aside, where it stays until you bring it back or forget it.
+A link's project isn't set aside unless you've changed it. Undo only lasts until a reload.
+
 ## How it works things out
 
 - There are as many columns as fit at the minimum card width, up to the limit on columns. The cards
@@ -75,6 +78,8 @@ values that the page works out, and stops before they're drawn or written as tex
 - **The image widths are the best there are.** No set of as many widths or fewer that keeps every
   card sharp wastes fewer pixels on the expected screens. The counts of wasted pixels, and of the
   visits that get each image, are right. (chooser.stet, plan.stet, tally.stet)
+- **Opening a link, or bringing a project back, loses none of your own.** Each is either open or set
+  aside afterward. Saving them in the browser is only tested. (workspace.stet)
 
 Working out the layouts, the warnings, the remedies and the `sizes` is also proved never to panic.
 The rules about choosing and counting images hold whenever those give an answer. That the counts

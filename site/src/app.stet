@@ -6,6 +6,7 @@ import ./views/handoff { Handoff }
 import ./views/images { Images }
 import ./views/outline { Outline }
 import ./views/screen_table { ScreenTable }
+import ./views/set_aside { SetAside }
 import ./views/stage { Stage }
 import ./views/toolbar { Toolbar }
 import ./views/warning_list { WarningList }
@@ -19,6 +20,7 @@ view Page() {
       </hgroup>
       <Toolbar/>
     </header>
+    <SetAside/>
     <Outline/>
     <main>
       <Stage/>

@@ -2,7 +2,7 @@
 import browser
 import router
 import widgets/toasts
-import ../rules/project { from_fragment, is_shared }
+import ../rules/project { Project, from_fragment, is_shared }
 import ./form
 import ./store
 
@@ -32,10 +32,19 @@ task open_link {
   router.replace("/")
 }
 
-fn open(shared: project.Project) {
+fn open(shared: Project) {
   if shared == store.current { return }
 
   form.discard()
-  store.change(current => current = copy shared)
-  toasts.show("Opened the design in the link. Undo brings back the one you had.", duration: 10s)
+  store.change_workspace(workspace => workspace.open_link(shared))
+  toasts.show("Opened the design in the link.")
+}
+
+pub fn bring_back(project: Project) {
+  form.discard()
+  store.change_workspace(workspace => workspace.bring_back(project))
+}
+
+pub fn forget(project: Project) {
+  store.change_workspace(workspace => workspace.forget(project))
 }

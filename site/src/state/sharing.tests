@@ -1,3 +1,4 @@
+import random
 import test_tabs { css, open_tab }
 import ../rules/design { Measures, Spacing }
 import ../rules/project { Project }
@@ -20,7 +21,7 @@ test "a link opens the same project elsewhere, and Undo brings back one's own" {
   tab.visit(copied_address())
   expect tab.value("Gap") == "4" and tab.is_visible("10,000 visits from 11 screens.")
   tab.click("Undo")
-  expect tab.value("Gap") == "30"
+  expect tab.value("Gap") == "30" and not tab.is_visible("Bring it back")
 }
 
 test "a reload after opening a link keeps the changes made since" {
@@ -49,17 +50,45 @@ test "one's own project is still there after a link's tab has been closed" {
   expect own.value("Gap") == "30" and own.is_visible("10,000 visits from 14 screens.")
 }
 
+test "bringing a project back sets aside the changes to a link's, and Undo takes back a Forget" {
+  tab = open_tab("/")
+  tab.type("Gap", "30")
+  tab.visit(copied_address())
+  expect tab.texts(css(".set-aside span"))
+    == ["Your project was set aside. It has cards of 156–280 px, a gap of 30 px and 14 screens."]
+
+  tab.type("Gap", "6")
+  tab.click("Bring it back")
+  expect tab.value("Gap") == "30"
+    and tab.has_text(css(".set-aside"), "a gap of 6 px and 11 screens")
+
+  tab.click("Forget it")
+  expect not tab.is_visible("Bring it back")
+  tab.click("Undo")
+  tab.click("Start over")
+  tab.click("Bring it back")
+  expect tab.value("Gap") == "6" and not tab.is_visible("Bring it back")
+}
+
 type LinkedGap = Spacing where it <= 1
 type Step = change_gap | follow(LinkedGap) | follow_elsewhere(LinkedGap) | reload
-type Steps = List<Step> where it.size <= 6
+
+// A page is slow to open, so a few long runs are drawn from seeds.
+fn steps_from(seed: u64) -> List<Step> {
+  kinds: List<Step> = [
+    :change_gap, :change_gap, :follow(0), :follow(1), :follow_elsewhere(0), :follow_elsewhere(1),
+    :reload,
+  ]
+  var generator = random.new(seed)
+  List.filled_by(14, _ => kinds[generator.below(kinds.size)])
+}
 
 fn address_of(gap: LinkedGap) -> Text { "/#{Project { design: Measures { gap } }.fragment()}" }
 
 // Each project here is known by its gap, and no two that are made by hand have the same one.
-test "whatever links are opened, each project that was made by hand can be got back" (
-  steps: Steps,
-) {
+test "whatever links are opened, each project that was made by hand can be got back" {
   set_time_limit(120s)
+  steps = steps_from(each(1, 2, 3, 4))
   tab = open_tab("/")
   var made = List<Text>(), in_hand: Text? = none
   for i, step in steps {
@@ -77,10 +106,11 @@ test "whatever links are opened, each project that was made by hand can be got b
     if step is (:follow(_) | :follow_elsewhere(_)) and in_hand.take() is some(gap) {
       made.push(gap)
     }
+
+    if in_hand is some(gap) { expect tab.value("Gap") == gap }
   }
 
   tab.reload()
-  if in_hand is some(gap) { expect tab.value("Gap") == gap }
   expect tab.count(css(".set-aside li")) == made.size
   for gap in made {
     tab.click(css(".set-aside li:first-child button", text: "Bring it back"))
