@@ -76,3 +76,23 @@ test "the page still works when nothing can be saved" {
   tab.type("Gap", "0")
   expect tab.texts(css("#readout")) == ["8 columns of 163 px"]
 }
+
+test "an entry that was held back doesn't outlast its warning when another tab mends the conflict" {
+  first = open_tab("/")
+  second = open_tab("/")
+  first.type("Minimum card width", "300")
+  first.press("tab")
+  second.type("Maximum card width", "400")
+
+  expect first.count(css(".conflict")) == 0 and first.texts(css(".limit")) == ["min 156"]
+  expect first.value("Minimum card width") == "156"
+}
+
+test "typing on in a field keeps what another tab has changed meanwhile" {
+  first = open_tab("/")
+  second = open_tab("/")
+  first.type("Gap", "4")
+  second.type("Products", "30")
+  first.press("0")
+  expect (first.value("Gap"), first.value("Products")) == ("40", "30")
+}
