@@ -1,4 +1,7 @@
+import json
+import random
 import test_tabs { css, open_tab }
+import ../rules/settings { Setting }
 
 with test_tabs
 
@@ -95,4 +98,30 @@ test "typing on in a field keeps what another tab has changed meanwhile" {
   second.type("Products", "30")
   first.press("0")
   expect (first.value("Gap"), first.value("Products")) == ("40", "30")
+}
+
+// Many of these conflict with each other, and many mend a conflict.
+const entries: List<(Setting, Text)> = [
+  (:min_card, "200"), (:min_card, "300"), (:max_card, "180"), (:max_card, "400"),
+  (:narrowest, "400"), (:narrowest, "900"), (:widest, "380"), (:widest, "1000"), (:gap, "wide"),
+  (:gap, "8"),
+]
+
+test "whatever two tabs enter, the fields of each show the saved design, or it says that they don't" {
+  set_time_limit(120s)
+  var generator = random.new(each(1, 2, 3, 4))
+  tabs = [open_tab("/"), open_tab("/")]
+  tabs[0].type("Widest", "1000")
+  for _ in 0..20 {
+    (setting, text) = entries[generator.below(entries.size)]
+    tabs[generator.below(2)].type(setting.label, text)
+
+    for tab in tabs {
+      if tab.count(css(".conflict, .field small")) > 0 { continue }
+      saved = json.decode<Project>(tab.stored(:local, "project") else "")
+      for field in Setting.all {
+        expect tab.value(field.label) == "{field.value_in(saved.design)}"
+      }
+    }
+  }
 }
