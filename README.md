@@ -22,6 +22,7 @@ shows the last design that worked.
 
 Opening a link sets your own project aside, where it stays until you bring it back or forget it.
 A link's project isn't set aside unless you've changed it. Undo only lasts until a reload.
+All tabs show the same project, and a change in one clears the others' Undo and wrong entries.
 
 ## How it works things out
 

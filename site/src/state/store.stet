@@ -3,8 +3,9 @@ import storage
 import extra/undo
 import ../rules/project { Project }
 import ../rules/workspace { Workspace }
+import ./form
 
-live slot = storage.slot("project", Workspace {}, on.outside_change: forget_history())
+live slot = storage.slot("project", Workspace {}, on.outside_change: start_afresh())
 
 var history = undo.History<Workspace>.new(max_steps: 200)
 
@@ -54,8 +55,10 @@ pub fn step_forward() {
   if @history.redo(edit restored) { @slot.set(restored) }
 }
 
-// Otherwise Undo would erase what was just done in another tab.
-fn forget_history() {
+// Another tab has changed the workspace. This one's history and its unfinished entries are about
+// the old one, and would erase or hide what was just done.
+fn start_afresh() {
   @history.clear()
   @gesture_start = none
+  form.discard()
 }
