@@ -28,3 +28,8 @@ test "a density reads back as it's printed" (density: Density) {
 
 expect read_image_widths("960w,320 px  640") == [320, 640, 960]
 expect ["", " , ", "320, big", "0", "10001"].all(text => read_image_widths(text) is none)
+
+// This is 53/48, as a browser prints it. A card of 250 px then has 276.04 device pixels.
+test "a density with more than three places doesn't leave a card short of pixels" {
+  expect screens.need(250, read_density("1.1041666269302368")) == 277
+}
