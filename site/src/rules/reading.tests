@@ -33,3 +33,10 @@ expect ["", " , ", "320, big", "0", "10001"].all(text => read_image_widths(text)
 test "a density with more than three places doesn't leave a card short of pixels" {
   expect screens.need(250, read_density("1.1041666269302368")) == 277
 }
+
+type Millionths = Int where 500_000 <= it <= 5_000_000
+
+test "a density is read as the lowest that's enough for the real one" (real: Millionths) {
+  density = read_density("{real / 1_000_000}.{(real % 1_000_000).zero_pad(6)}")
+  expect (density - 1) * 1000 < real <= density * 1000
+}
