@@ -33,7 +33,7 @@ All tabs show the same project, and a change in one clears the others' Undo and 
   leaves no room at all is refused.
 - A last row is half empty if half or more of its places are empty.
 - A card needs an image of its width times the screen's density, rounded up, and gets the smallest
-  that's wide enough. Densities are kept to the nearest thousandth.
+  that's wide enough. Densities are rounded up to a thousandth.
 - Waste is the pixels sent but not needed, for one card on each expected visit. It's counted for
   square images, and any other fixed shape gives the same widths and percentages.
 - The largest image covers the widest card in the range at the highest expected density, or at 1× if

@@ -16,11 +16,13 @@ pub fn read_width(text: Str) -> ScreenWidth {
   ScreenWidth.of(read_whole(width) else fail Unreadable.width) else fail Unreadable.width
 }
 
-// Browsers report 1.1 as 1.100000023841858, so this rounds to the nearest thousandth.
+// This rounds up to a thousandth, so that no card is short of pixels. Browsers report 1.1 as
+// 1.100000023841858, so what's under a millionth is dropped first.
 pub fn read_density(text: Str) -> Density {
   plain = text.replace("×", "").replace("x", "").replace(",", ".").trim()
   number = plain.to_float() else fail Unreadable.density
-  thousandths = (number * 1000.0).round().to_int() else fail Unreadable.density
+  millionths = (number * 1_000_000.0).round()
+  thousandths = (millionths / 1000.0).ceil().to_int() else fail Unreadable.density
   Density.of(thousandths) else fail Unreadable.density
 }
 

@@ -34,6 +34,8 @@ test "a density with more than three places doesn't leave a card short of pixels
   expect screens.need(250, read_density("1.1041666269302368")) == 277
 }
 
+expect read_density("1.100000023841858") == 1100 and read_density("3.299999952316284") == 3300
+
 type Millionths = Int where 500_000 <= it <= 5_000_000
 
 test "a density is read as the lowest that's enough for the real one" (real: Millionths) {
