@@ -42,3 +42,11 @@ test "a density is read as the lowest that's enough for the real one" (real: Mil
   density = read_density("{real / 1_000_000}.{(real % 1_000_000).zero_pad(6)}")
   expect (density - 1) * 1000 < real <= density * 1000
 }
+
+test "a comma that marks thousands doesn't split a width in two" {
+  expect read_image_widths("400, 800, 1,200") == [400, 800, 1200]
+}
+
+test "a decimal comma isn't taken to mark thousands" {
+  expect read_visits("0,125") fails Unreadable.visits
+}
