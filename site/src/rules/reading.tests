@@ -50,3 +50,29 @@ test "a comma that marks thousands doesn't split a width in two" {
 test "a decimal comma isn't taken to mark thousands" {
   expect read_visits("0,125") fails Unreadable.visits
 }
+
+// No image is as narrow as the digit before a comma, so "1,200" has only one meaning.
+type LikelyWidth = ImageWidth where it >= 10
+
+test "widths read back, however they're written" (written: List<(LikelyWidth, Bool)>) {
+  if written.is_empty() { return }
+
+  words =
+    written.map(((width, is_grouped)) => if is_grouped { width.with_commas() } else { "{width}" })
+  for separator in [",", ", ", " ", "w, ", "px,"] {
+    expect read_image_widths(words.join(separator))
+      == written.map(((width, _)) => ImageWidth(width)).sorted()
+  }
+}
+
+test "visits with a comma in them are read only if it's where thousands are marked" (
+  visits: Visits,
+  place: u8,
+) {
+  expect read_visits(visits.with_commas()) == visits
+
+  digits = "{visits}"
+  at = place % (digits.size + 1)
+  text = "{digits[..at]},{digits[at..]}"
+  if text != visits.with_commas() { expect read_visits(text) fails Unreadable.visits }
+}
