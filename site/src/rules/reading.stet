@@ -26,23 +26,44 @@ pub fn read_density(text: Str) -> Density {
   Density.of(thousandths) else fail Unreadable.density
 }
 
-// A comma is only taken where it marks thousands, so that "1,5" isn't read as 15.
 pub fn read_visits(text: Str) -> Visits {
-  groups = text.trim().split(',').list()
-  if groups[1..].any(group => group.size != 3) { fail Unreadable.visits }
-
-  Visits.of(groups.join("").to_int() else fail Unreadable.visits) else fail Unreadable.visits
+  Visits.of(read_grouped(text.trim()) else fail Unreadable.visits) else fail Unreadable.visits
 }
 
-// Reads a list such as "320, 640 960w", and returns its widths from the smallest up.
+// A comma is only taken where it marks thousands, so that "1,5" isn't read as 15.
+fn read_grouped(text: Str) -> Int? {
+  number = try text.replace(",", "").to_int()
+  if text.has(',') and text != number.with_commas() { none } else { number }
+}
+
+// Reads a list such as "320,640 960w, 1,280", and returns its widths from the smallest up.
 pub fn read_image_widths(text: Str) -> List<ImageWidth>? {
   // A card gets the first that's wide enough, so in any other order they'd seem to waste more.
   claim if result is some(found) { found.size > 0 and is_sorted(found) }
 
   var widths = List<ImageWidth>()
-  for word in text.replace(",", " ").replace("px", " ").words() {
-    widths.push(try ImageWidth.of(try (word.strip_suffix("w") else word).to_int()))
-  }
+  for word in text.replace("px", " ").words() { widths.append(try widths_in(word)) }
 
   if widths.is_empty() { none } else { widths.sorted() }
+}
+
+// A comma separates two widths, unless it marks the thousands of one.
+fn widths_in(word: Str) -> List<ImageWidth>? {
+  parts = word.split(',').list()
+  var widths = List<ImageWidth>(), at = 0
+  while at < parts.size {
+    if parts.get(at + 1) is some(next) and read_image_width("{parts[at]},{next}") is some(width) {
+      widths.push(width)
+      at += 2
+    } else {
+      if not parts[at].is_empty() { widths.push(try read_image_width(parts[at])) }
+      at += 1
+    }
+  }
+
+  widths
+}
+
+fn read_image_width(text: Str) -> ImageWidth? {
+  ImageWidth.of(try read_grouped(text.strip_suffix("w") else text))
 }
