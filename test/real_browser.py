@@ -1,6 +1,7 @@
 #!/usr/bin/env python3
 """Lays the exported CSS and HTML out in Chromium, at every width of several designs, and checks
-that each column is at the pixel that the page said it would be, with and without a scroll bar."""
+that each column is at the pixel that the page said it would be, with and without a scroll bar,
+and mirrored on a site that reads from right to left."""
 import json
 import sys
 
@@ -17,18 +18,19 @@ DESIGNS = [
     "Measures { margin: 5, gap: 3, min_card: 40, max_columns: 40, widest: 1100 }",
 ]
 
-# Each has the width that the bar takes, and the style that brings it about.
-SCROLL_BARS = {
+# Each has the width that its scroll bar takes, and its own style.
+SITES = {
     "no scroll bar": (0, "html { scrollbar-width: none }"),
     "a 15 px scroll bar": (15, "::-webkit-scrollbar { width: 15px } body { min-height: 200vh }"),
+    "text from right to left": (0, "html { scrollbar-width: none; direction: rtl }"),
 }
 
 SCRIPT = """
-const { css, html, layouts, bar, barStyle } = given;
+const { css, html, layouts, bar, siteStyle } = given;
 const frame = document.body.appendChild(document.createElement("iframe"));
 frame.style.cssText = "border: 0; height: 400px";
 const inner = frame.contentDocument;
-inner.write(`<!doctype html><style>body { margin: 0 } ${barStyle} ${css}</style>${html}`);
+inner.write(`<!doctype html><style>body { margin: 0 } ${siteStyle} ${css}</style>${html}`);
 inner.close();
 const cards = inner.querySelector(".cards");
 for (let i = 0; i < 40; i++) cards.append(cards.firstElementChild.cloneNode());
@@ -45,9 +47,12 @@ for (const [screen, sidebar, columns, planned, left, firstColumn, right] of layo
   const { clientWidth, scrollWidth } = inner.documentElement;
   const boxes = [...cards.children].map(card => card.getBoundingClientRect());
   const row = boxes.filter(box => box.top == boxes[0].top);
+  const ends = getComputedStyle(cards).direction == "rtl"
+    ? [clientWidth - row[0].right, row.at(-1).left]
+    : [row[0].left, clientWidth - row.at(-1).right];
   const found = [
     clientWidth, inner.querySelector(".sidebar")?.offsetWidth ?? 0, row.length, row[0].width,
-    row[0].left, clientWidth - row.at(-1).right,
+    ...ends,
   ];
   if (`${found}` != `${expected}`) return `at ${screen}: ${found} and not ${expected}`;
   if (scrollWidth > clientWidth) return `at ${screen}: it scrolls sideways`;
@@ -65,8 +70,8 @@ def main():
             f"layouts_text(Survey({design}))",
         )
         layouts = json.loads(layouts)
-        for name, (bar, style) in SCROLL_BARS.items():
-            given = {"css": css, "html": html, "layouts": layouts, "bar": bar, "barStyle": style}
+        for name, (bar, style) in SITES.items():
+            given = {"css": css, "html": html, "layouts": layouts, "bar": bar, "siteStyle": style}
             said = browser.run(SCRIPT, given)
             print(f"{design}, with {name}: {said}")
             is_passing &= len(layouts) > 0 and said == f"{len(layouts)} widths agree"
