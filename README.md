@@ -28,7 +28,8 @@ All tabs show the same project, and a change in one clears the others' Undo and 
 
 - There are as many columns as fit at the minimum card width, up to the limit on columns. The cards
   then grow, all to the same whole width, up to the maximum. What's left goes to the margins, and an
-  odd pixel goes to the right one. The sidebar has one gap beside it.
+  odd pixel goes to the right one. The sidebar has one gap beside it. On a right-to-left site, the
+  exported code gives the mirror image.
 - If even one card doesn't fit, it's squeezed below the minimum, with a warning. A design that
   leaves no room at all is refused.
 - A last row is half empty if half or more of its places are empty.
@@ -94,8 +95,8 @@ don't overflow is checked at run time, and tested at the limits.
 - The text of the exported CSS and HTML. snippets.tests reads it back for generated designs and
   screens, and works out each width's columns, card and image.
 - What Chromium makes of that text. No other browser is tried.
-  - test/real_browser.py lays it out at every width of seven designs, with no scroll bar and with one
-    of 15 px, and compares it with the page's own answers.
+  - test/real_browser.py lays it out at every width of seven designs, with no scroll bar, with one
+    of 15 px and from right to left, and compares it with the page's own answers.
   - test/real_images.py checks the image that's chosen at every width of three projects, and at
     some outside their ranges, at each expected density and at one other. It also opens each
     expected screen with the style sheet arriving late, and checks that only the named image is

@@ -36,7 +36,7 @@ fn base_rules(design: Design, first: Band, widest_card: Int) -> Text {
       --spare: calc(100% - var(--overhead) - var(--columns) * var(--card));
       display: flex;
       gap: {design.gap}px;
-      margin-left: max(0px, {design.margin}px + round(down, var(--spare) / 2, 1px));
+      margin-inline-start: max(0px, {design.margin}px + round(down, var(--spare) / 2, 1px));
     }
     .cards \{
       /* This is only under --card where the margins are too narrow to hold a scroll bar. */
