@@ -44,8 +44,9 @@ All tabs show the same project, and a change in one clears the others' Undo and 
   would allow it, since there's no image for them.
 - Screen widths are those of media queries, which include a scroll bar. In the exported CSS, a
   scroll bar comes out of the margins. Where they're too narrow for it, the cards give up the rest,
-  down to nothing. If a site forces a scroll bar on its `html`, Chromium takes it out of `100vw`, and
-  so out of the cards. A scroll bar never makes a card wider, so its image stays sharp.
+  down to nothing. If a site forces a scroll bar or a gutter on its `html`, Chromium takes it out of
+  `100vw`, and so out of the cards, which can then be under their minimum. `overflow-y: scroll` on
+  `body` doesn't do that. A scroll bar never makes a card wider, so its image stays sharp.
 - The exported `sizes` depend only on the screen, so it doesn't matter when the style sheet arrives.
   They have an entry wherever an expected density moves to another image. That's about 40 for the
   first example, and can be hundreds for a report with dozens of densities. At any other density, a
@@ -96,7 +97,8 @@ don't overflow is checked at run time, and tested at the limits.
   screens, and works out each width's columns, card and image.
 - What Chromium makes of that text. No other browser is tried.
   - test/real_browser.py lays it out at every width of seven designs, with no scroll bar, with one
-    of 15 px and from right to left, and compares it with the page's own answers.
+    of 15 px and from right to left, and compares it with the page's own answers. It also tries
+    one design with a scroll bar that's forced.
   - test/real_images.py checks the image that's chosen at every width of three projects, and at
     some outside their ranges, at each expected density and at one other. It also opens each
     expected screen with the style sheet arriving late, and checks that only the named image is

@@ -25,7 +25,7 @@ SITES = {
     "text from right to left": (0, "html { scrollbar-width: none; direction: rtl }"),
 }
 
-SCRIPT = """
+FRAME = """
 const { css, html, layouts, bar, siteStyle } = given;
 const frame = document.body.appendChild(document.createElement("iframe"));
 frame.style.cssText = "border: 0; height: 400px";
@@ -34,7 +34,9 @@ inner.write(`<!doctype html><style>body { margin: 0 } ${siteStyle} ${css}</style
 inner.close();
 const cards = inner.querySelector(".cards");
 for (let i = 0; i < 40; i++) cards.append(cards.firstElementChild.cloneNode());
+"""
 
+SCRIPT = FRAME + """
 for (const [screen, sidebar, columns, planned, left, firstColumn, right] of layouts) {
   // The bar comes out of the margins. If they're too narrow, the cards give up the rest.
   const margins = left + right - bar;
@@ -60,6 +62,30 @@ for (const [screen, sidebar, columns, planned, left, firstColumn, right] of layo
 return `${layouts.length} widths agree`;
 """
 
+# Chromium takes its own scroll bar out of 100vw if it's forced on html, and CSS can't tell. Then the
+# cards may give up the bar's width between them, and nothing else may change. On body, they don't.
+FORCED_BARS = {
+    "html { overflow-y: scroll }": True,
+    "html { scrollbar-gutter: stable }": True,
+    "body { overflow-y: scroll }": False,
+}
+
+FORCED_SCRIPT = FRAME + """
+for (const [screen, sidebar, columns, planned] of layouts) {
+  frame.style.width = screen + "px";
+  const width = inner.body.offsetWidth;
+  const least = given.mayShrink ? planned - Math.ceil((screen - width) / columns) : planned;
+  const boxes = [...cards.children].map(card => card.getBoundingClientRect());
+  const row = boxes.filter(box => box.top == boxes[0].top);
+  if (width == screen) return `at ${screen}: there's no scroll bar`;
+  if (row.length != columns) return `at ${screen}: ${row.length} columns and not ${columns}`;
+  if (inner.querySelector(".sidebar").offsetWidth != sidebar) return `at ${screen}: wrong sidebar`;
+  if (row[0].width < least || row[0].width > planned) return `at ${screen}: ${row[0].width} px`;
+  if (row[0].left < 0 || row.at(-1).right > width) return `at ${screen}: it's off the screen`;
+}
+return `${layouts.length} widths agree`;
+"""
+
 
 def main():
     is_passing = True
@@ -70,9 +96,16 @@ def main():
             f"layouts_text(Survey({design}))",
         )
         layouts = json.loads(layouts)
-        for name, (bar, style) in SITES.items():
-            given = {"css": css, "html": html, "layouts": layouts, "bar": bar, "siteStyle": style}
-            said = browser.run(SCRIPT, given)
+        runs = [
+            (name, SCRIPT, {"bar": bar, "siteStyle": style}) for name, (bar, style) in SITES.items()
+        ]
+        if design == DESIGNS[0]:
+            runs += [
+                (style, FORCED_SCRIPT, {"mayShrink": may_shrink, "siteStyle": style})
+                for style, may_shrink in FORCED_BARS.items()
+            ]
+        for name, script, site in runs:
+            said = browser.run(script, {"css": css, "html": html, "layouts": layouts, **site})
             print(f"{design}, with {name}: {said}")
             is_passing &= len(layouts) > 0 and said == f"{len(layouts)} widths agree"
     return 0 if is_passing else 1

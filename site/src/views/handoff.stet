@@ -16,7 +16,9 @@ pub view Handoff() {
     <header>
       <hgroup>
         <h2>"Take the code"</h2>
-        <p>"It expects a body with no margin, and lays the cards out to the same pixel."</p>
+        <p>
+          "It lays the cards out to the same pixel, in a body with no margin. If you force a scroll bar, do it on body, since one on html makes the cards narrower."
+        </p>
       </hgroup>
       <tabs.Tabs
         id="language"
