@@ -26,11 +26,6 @@ spec fn in_force(sizes: [Run<Formula>], screen: Int) -> Formula? {
 proof fn nearest_is_in_force(sizes: [Run<Formula>], first: Int, formulas: [Formula], screen: Int) {
   require formulas.size > 0 and are_runs_of(sizes, first, formulas) and are_in_order(sizes)
   claim in_force(sizes, screen) == formulas[(screen - first).clamp(0, formulas.size - 1)]
-
-  spec nearest = screen.clamp(first, first + formulas.size - 1)
-  prove any size in sizes { size.has(first) }
-  prove sizes[0].from == first
-  prove any size in sizes { size.has(nearest) }
 }
 
 // Whether the image has a pixel for each device pixel in the formula's width, fraction and all.
