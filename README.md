@@ -7,6 +7,22 @@ no server. It's written in Stet, whose pages are experimental, and has only been
     stet run --watch    # serves it at http://127.0.0.1:8080
     stet release        # writes the site to site/dist, to be served at the top of a host
 
+## Open questions
+
+The spec doesn't settle these. Each says what the page does now, and then the alternative.
+
+- **Should cards past the end of the range stay sharp, or keep growing?** They stop at the widest
+  card in the range. They could grow to the design's maximum, if the largest image covered that.
+- **Should the exported code adapt outside the range?** It keeps the nearest columns and sidebar,
+  so a range that starts at 1024 px is no use on a phone, and a sidebar that appears past the end
+  never shows. It could have breakpoints for all widths, with images for them.
+- **How sharp a screen must the images be ready for?** The sharpest that's expected in the range. A
+  3.5× phone gets a soft image for the widest cards if only 3× is expected. It could be a setting.
+- **Should the exported CSS override a scroll bar that a site forces on `html`?** It doesn't, and
+  the page warns that the cards will be narrower: 148 px for 156 at worst in the first example.
+- **Should Undo outlast a reload?** It doesn't, so Start over, an example or a pasted report is then
+  final. A table's cell is only saved on Enter or on leaving it, and an unsent report isn't saved.
+
 ## Using it
 
 1. Enter the card widths, the gap, the margins and the sidebar.
@@ -82,7 +98,8 @@ values that the page works out, and stops before they're drawn or written as tex
   card sharp wastes fewer pixels on the expected screens. The counts of wasted pixels, and of the
   visits that get each image, are right. (chooser.stet, plan.stet, tally.stet)
 - **Opening a link, or bringing a project back, loses none of your own.** Each is either open or set
-  aside afterward. Saving them in the browser is only tested. (workspace.stet)
+  aside afterward, unless it's just the page's example or an unchanged link's. Saving them in the
+  browser is only tested. (workspace.stet)
 
 Working out the layouts, the warnings, the remedies and the `sizes` is also proved never to panic.
 The rules about choosing and counting images hold whenever those give an answer. That the counts
@@ -92,7 +109,8 @@ don't overflow is checked at run time, and tested at the limits.
 
 - All that's drawn or worded: the sketch, the charts, the tables, the percentages and the warnings'
   sentences. Page tests read these back, and press the remedies' buttons.
-- Reading what's typed or pasted, saving, Undo and links.
+- Reading what's typed or pasted, and rounding a density up. Saving, Undo and the text of a link.
+- That no image is added for nothing. The proof would allow a spare one, within the budget.
 - The text of the exported CSS and HTML. snippets.tests reads it back for generated designs and
   screens, and works out each width's columns, card and image.
 - What Chromium makes of that text. No other browser is tried.
