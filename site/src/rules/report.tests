@@ -18,6 +18,27 @@ test "a quoted cell can hold a comma" {
     == [Screen { name: "iPad, sideways", width: 1180, density: 2000, visits: 1200 }]
 }
 
+test "a name can have an inch mark" {
+  for line in [`27" iMac, 2560, 2, 300`, "27\" iMac\t2560\t2\t300", `"27"" iMac",2560,2,300`] {
+    expect read_report(line)
+      == [Screen { name: `27" iMac`, width: 2560, density: 2000, visits: 300 }]
+  }
+}
+
+test "a quoted cell can have spaces around it" {
+  expect read_report(`390, 3, "1,200"` + "\n" + `"Pixel, big" , 412, 2.625, "900"`) == [
+    Screen { name: "390 at 3×", width: 390, density: 3000, visits: 1200 },
+    Screen { name: "Pixel, big", width: 412, density: 2625, visits: 900 },
+  ]
+}
+
+test "a quoted name can hold a semicolon or a tab, whatever separates the cells" {
+  for name in ["Pixel; big", "Pixel\tbig"] {
+    expect read_report("\"{name}\",412,2.625,900")
+      == [Screen { name, width: 412, density: 2625, visits: 900 }]
+  }
+}
+
 expect refusal("") == "There are no screens here yet."
 expect refusal("390,3,1\n\n390,3") == "Line 3: It needs a width, a density and a number of visits."
 expect refusal("390,3,1\nTotal,,").starts_with("Line 2: A screen's width")

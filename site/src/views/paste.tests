@@ -27,6 +27,17 @@ test "a bad line changes nothing, and the text is kept to be mended" {
   expect tab.value("Screens") == "390, 3, 50\n1920, 1"
 }
 
+test "a quoted cell that's never closed refuses the whole report" {
+  tab = open_tab("/")
+  tab.click("Paste from analytics")
+  tab.paste("Screens", "390, 3, 100\n\"Pixel, 412, 2.625, 900")
+  tab.click("Replace the screens")
+  expect tab.is_visible("Line 2: Its quotation marks don't pair up.")
+
+  tab.press("escape")
+  expect tab.is_visible("10,000 visits from 14 screens.")
+}
+
 test "no screen can be added to a full list" {
   tab = open_tab("/")
   tab.click("Paste from analytics")
