@@ -49,3 +49,72 @@ expect refusal("390,3,1\n".repeat(200)) == "none"
 expect refusal("390,3,1\n".repeat(201)) == "That's 201 screens, and the most is 200."
 
 test "no text makes it panic" (text: Text) { _ = refusal(text) }
+
+table Piece | text: Str {
+  letter    | "a"
+  space     | " "
+  mark      | "\""
+  comma     | ","
+  semicolon | ";"
+  tab       | "\t"
+}
+
+type Padding = Int where 0 <= it <= 2
+data Style { is_quoted: Bool, before: Padding, after: Padding }
+
+fn Style.write(self, cell: Str, needs_quoting: Bool = false) -> Text {
+  inner = if @is_quoted or needs_quoting { "\"{cell.replace("\"", "\"\"")}\"" } else { Text(cell) }
+  " ".repeat(@before) + inner + " ".repeat(@after)
+}
+
+test "a screen reads back, however its cells are quoted and spaced" (
+  pieces: List<Piece>,
+  styles: (Style, Style, Style, Style),
+) {
+  name = pieces.map(piece => piece.text).join("")
+  unnamed = Screen { name: "412 at 2.625×", width: 412, density: 2625, visits: 1200 }
+
+  // Each separator comes with the characters that a cell has to be quoted to hold.
+  for (separator, reserved) in [("\t", "\t"), (";", "\t;"), (",", "\t;,")] {
+    needs_quoting = name.trim().starts_with("\"") or name.bytes.any(byte => reserved.has(byte))
+    figures = [
+      styles.1.write("412"),
+      styles.2.write("2.625"),
+      styles.3.write("1,200", needs_quoting: separator == ","),
+    ].join(separator)
+
+    expect read_report(styles.0.write(name, needs_quoting: needs_quoting) + separator + figures)
+      == [if name.is_blank() { unnamed } else { Screen { ..unnamed, name: name.trim() } }]
+    expect read_report(figures) == [unnamed]
+  }
+}
+
+test "a quoted cell that's never closed is refused, wherever it is" (padding: Padding) {
+  var cells: List<Text> = ["Pixel", "412", "2.625", "900"]
+  at = each(0..4)
+  cells[at] = " ".repeat(padding) + "\"" + cells[at]
+  expect refusal("390,3,1\n" + cells.join(each("\t", ";", ",")))
+    == "Line 2: Its quotation marks don't pair up."
+}
+
+test "every short line of strict CSV has the cells that CSV gives it" {
+  var lines: List<Text> = [""]
+  for _ in 0..6 {
+    lines = lines.flat_map(line => Piece.all.map(piece => line + piece.text))
+    for line in lines {
+      separator: csv.Separator = if line.has('\t') {
+        '\t'
+      } else if line.has(';') {
+        ';'
+      } else {
+        ','
+      }
+
+      rows = csv.rows(line, separator) catch _ { continue }
+      expect [cells_in(line)] == rows
+    }
+  }
+}
+
+// A lone CR doesn't end a line, so all but the first of these screens could get lost.
+expect refusal("390,3,1\r412,2,5").starts_with("Line 1: ")
