@@ -40,6 +40,12 @@ Opening a link sets your own project aside, where it stays until you bring it ba
 A link's project isn't set aside unless you've changed it. Undo only lasts until a reload.
 All tabs show the same project, and a change in one clears the others' Undo and wrong entries.
 
+In a pasted report, a quotation mark opens a quoted cell only if it's the first thing in the cell,
+spaces aside. In a cell that isn't quoted it's an ordinary character, as in `27" iMac`. Spaces after
+the closing mark are ignored. A quoted cell that's never closed refuses the whole report, and so
+does other text after the closing mark. A quoted name can hold commas, semicolons and tabs, and
+`""` stands for a mark in it.
+
 ## How it works things out
 
 - There are as many columns as fit at the minimum card width, up to the limit on columns. The cards

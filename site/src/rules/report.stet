@@ -52,12 +52,24 @@ fn screen_from(name: Str, figures: [Text]) -> Screen {
   }
 }
 
-// A comma can be part of a figure, so it only separates cells if nothing else does.
+// A quotation mark only opens a quoted cell if it's the first thing in it, spaces aside.
+const quoting = csv.Leniency { quotes: :allow_bare, trim_around_quotes: true }
+
 fn cells_in(line: Str) -> List<Text> {
-  separator: csv.Separator = if line.has('\t') { '\t' } else if line.has(';') { ';' } else { ',' }
-  rows = csv.rows(line, separator) catch _ {
+  separator = separator_in(line)
+  rows = csv.rows(csv.repair(line, separator, quoting), separator) catch _ {
     fail BadReport { reason: "Its quotation marks don't pair up." }
   }
 
-  rows.first() else []
+  // The repair starts a new row at a lone CR.
+  [cells] = rows else fail BadReport { reason: "It has a line break inside it." }
+  cells
+}
+
+// A comma can be part of a figure, so it only separates cells if nothing else does. A quoted name
+// can hold anything, so it's skipped, in several parts if it has doubled marks.
+fn separator_in(line: Str) -> csv.Separator {
+  var rest = line.trim_start_chars(ascii_set(" "))
+  while rest.strip_prefix("\"") is some(quoted) { rest = quoted.cut('"').1 else "" }
+  if rest.has('\t') { '\t' } else if rest.has(';') { ';' } else { ',' }
 }

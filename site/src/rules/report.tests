@@ -117,4 +117,4 @@ test "every short line of strict CSV has the cells that CSV gives it" {
 }
 
 // A lone CR doesn't end a line, so all but the first of these screens could get lost.
-expect refusal("390,3,1\r412,2,5").starts_with("Line 1: ")
+expect refusal("390,3,1\r412,2,5") == "Line 1: It has a line break inside it."
