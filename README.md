@@ -7,22 +7,6 @@ no server. It's written in Stet, whose pages are experimental, and has only been
     stet run --watch    # serves it at http://127.0.0.1:8080
     stet release        # writes the site to site/dist, to be served at the top of a host
 
-## Open questions
-
-The spec doesn't settle these. Each says what the page does now, and then the alternative.
-
-- **Should cards past the end of the range stay sharp, or keep growing?** They stop at the widest
-  card in the range. They could grow to the design's maximum, if the largest image covered that.
-- **Should the exported code adapt outside the range?** It keeps the nearest columns and sidebar,
-  so a range that starts at 1024 px is no use on a phone, and a sidebar that appears past the end
-  never shows. It could have breakpoints for all widths, with images for them.
-- **How sharp a screen must the images be ready for?** The sharpest that's expected in the range. A
-  3.5× phone gets a soft image for the widest cards if only 3× is expected. It could be a setting.
-- **Should the exported CSS override a scroll bar that a site forces on `html`?** It doesn't, and
-  the page warns that the cards will be narrower: 148 px for 156 at worst in the first example.
-- **Should Undo outlast a reload?** It doesn't, so Start over, an example or a pasted report is then
-  final. A table's cell is only saved on Enter or on leaving it, and an unsent report isn't saved.
-
 ## Using it
 
 1. Enter the card widths, the gap, the margins and the sidebar.
@@ -30,14 +14,17 @@ The spec doesn't settle these. Each says what the page does now, and then the al
    move by a pixel, or by ten with Shift, and Page Up and Page Down move by a breakpoint.
 3. Read the warnings. A half-empty last row comes with changes that would clear it.
 4. Say which screens you expect, by editing an example or pasting a report, and choose how many
-   image widths to export. The examples' numbers of visits are made up.
+   image widths to export. The examples' numbers of visits are made up, and each lists only the
+   screens that have some.
 5. Copy the CSS and HTML, or a link that holds the whole project.
 
 Work is saved in the browser, and there's Undo. While an entry is wrong, the page says why, and
-shows the last design that worked.
+shows the last design that worked. Undo ends at a reload, so Start over, an example or a pasted
+report is then final. Unfinished entries end there too: a wrong field, a report that isn't sent, or
+a table's cell, which is only saved on Enter or on leaving it.
 
 Opening a link sets your own project aside, where it stays until you bring it back or forget it.
-A link's project isn't set aside unless you've changed it. Undo only lasts until a reload.
+A link's project isn't set aside unless you've changed it.
 All tabs show the same project, and a change in one clears the others' Undo and wrong entries.
 
 In a pasted report, a quotation mark opens a quoted cell only if it's the first thing in the cell,
@@ -45,6 +32,21 @@ spaces aside. In a cell that isn't quoted it's an ordinary character, as in `27"
 the closing mark are ignored. A quoted cell that's never closed refuses the whole report, and so
 does other text after the closing mark. A quoted name can hold commas, semicolons and tabs, and
 `""` stands for a mark in it.
+
+## The screens that the code is for
+
+The code is made for the range alone, which is set under "Screens to check".
+
+- "Take the code" always names the range, and so does a comment at the top of the CSS.
+- If any expected screen is outside the range, even one with no visits, a warning stands above the
+  code on both tabs. It gives the number of such screens, and their visits out of all the visits.
+- Its button widens the range just enough to hold every expected screen. It never narrows either
+  end, changes nothing else in the project, and is one step for Undo. It replaces any unfinished
+  entry for the range. Other entries go on waiting if they're still wrong, and otherwise are dropped.
+- If the wider range would leave no room for a card, there's no button, and the warning says at
+  which width. That's the narrowest screen's, or else the one where the sidebar appears.
+- If the sidebar is on but only appears past the end of the range, the code has no sidebar, and
+  "Take the code" says so.
 
 ## How it works things out
 
@@ -61,14 +63,17 @@ does other text after the closing mark. A quoted name can hold commas, semicolon
   square images, and any other fixed shape gives the same widths and percentages.
 - The largest image covers the widest card in the range at the highest expected density, or at 1× if
   that's higher. So it may get none of the expected visits. A screen outside the range is left out.
+  Images are ready for the sharpest screen that's expected in the range, and no more, so a 3.5× phone
+  can get a soft one if only 3× is expected.
 - In the exported code, a screen outside the range has the columns and the sidebar of the nearest
   one inside it. Its cards grow no wider than the widest in the range, even if the design's maximum
   would allow it, since there's no image for them.
 - Screen widths are those of media queries, which include a scroll bar. In the exported CSS, a
   scroll bar comes out of the margins. Where they're too narrow for it, the cards give up the rest,
-  down to nothing. If a site forces a scroll bar or a gutter on its `html`, Chromium takes it out of
-  `100vw`, and so out of the cards, which can then be under their minimum. `overflow-y: scroll` on
-  `body` doesn't do that. A scroll bar never makes a card wider, so its image stays sharp.
+  down to nothing. The CSS doesn't override a site's scroll bar. If a site forces a bar or a gutter
+  on its `html`, Chromium takes it out of `100vw`, and so out of the cards, which can then be under
+  their minimum. `overflow-y: scroll` on `body` doesn't do that. A scroll bar never makes a card
+  wider, so its image stays sharp.
 - The exported `sizes` depend only on the screen, so it doesn't matter when the style sheet arrives.
   They have an entry wherever an expected density moves to another image. That's about 40 for the
   first example, and can be hundreds for a report with dozens of densities. At any other density, a
