@@ -28,6 +28,7 @@ fn variables(design: Design, band: Band) -> Text {
 
 fn base_rules(design: Design, first: Band, widest_card: Int) -> Text {
   """
+    /* Made for screens of {design.narrowest} to {design.widest} px. Any other gets the nearest layout, which may not suit it. */
     .shop \{
       {variables(design, first)}
       --room: calc(100vw + 0.01px - var(--overhead)); /* 100vw can come out a hair short. */

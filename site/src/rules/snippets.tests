@@ -8,12 +8,17 @@ const short: Design = Measures { narrowest: 800, widest: 1100 }
 
 test "the style sheet has a query for each breakpoint, and one for the sidebar" {
   lines = style_sheet(Survey(short)).lines()
-  expect lines[1] == "  --columns: 4; --overhead: 80px;"
+  expect lines[2] == "  --columns: 4; --overhead: 80px;"
   expect lines.filter(line => line.starts_with("@media")) == [
     "@media (min-width: 876px) \{ .shop \{ --columns: 5; --overhead: 96px; } }",
     "@media (min-width: 1024px) \{ .shop \{ --columns: 4; --overhead: 356px; } }",
     "@media (width < 1024px) \{ .sidebar \{ display: none; } }",
   ]
+}
+
+test "the style sheet begins by naming its range" {
+  expect style_sheet(Survey(short)).lines()[0]
+    == "/* Made for screens of 800 to 1100 px. Any other gets the nearest layout, which may not suit it. */"
 }
 
 test "a sidebar that never appears is left out" {

@@ -17,7 +17,7 @@ pub view Handoff() {
       <hgroup>
         <h2>"Take the code"</h2>
         <p>
-          "It lays the cards out to the same pixel, in a body with no margin. If you force a scroll bar, do it on body, since one on html makes the cards narrower."
+          "It's for screens of {work.design.narrowest} to {work.design.widest} px. On those it lays the cards out to the same pixel, in a body with no margin. If you force a scroll bar, do it on body, since one on html makes the cards narrower."
         </p>
       </hgroup>
       <tabs.Tabs

@@ -23,3 +23,14 @@ test "the sizes allow for the expected densities" {
   expect tab.has_text(css("#code"), "(min-width: 420px) min(191px, (100vw - 48px) / 2)")
   expect tab.has_text(css("#code"), "(min-width: 470px) min(218px, (100vw - 48px) / 2)")
 }
+
+test "the panel and the style sheet name the range" {
+  tab = open_tab("/")
+  expect tab.has_text(css("#code hgroup"), "It's for screens of 320 to 2560 px.")
+  expect tab.has_text(css("#code [role=tabpanel]"), "/* Made for screens of 320 to 2560 px.")
+
+  tab.type("Narrowest", "1024")
+  tab.type("Widest", "1920")
+  expect tab.has_text(css("#code hgroup"), "It's for screens of 1024 to 1920 px.")
+  expect tab.has_text(css("#code [role=tabpanel]"), "/* Made for screens of 1024 to 1920 px.")
+}
