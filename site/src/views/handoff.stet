@@ -1,6 +1,7 @@
 // The code to hand to a developer.
 import extra/code_view
 import widgets/tabs
+import ../rules/coverage { left_out }
 import ../rules/snippets { markup, style_sheet }
 import ../state/work
 
@@ -30,6 +31,7 @@ pub view Handoff() {
         view label(choice) { {choice.label} }
       </tabs.Tabs>
     </header>
+    <LeftOutWarning/>
     <tabs.Panel id="language">
       match @language {
         :css => <code_view.Code
@@ -45,4 +47,17 @@ pub view Handoff() {
       }
     </tabs.Panel>
   </section>
+}
+
+view LeftOutWarning() {
+  outside = left_out(work.design, work.screens) else return
+
+  <div class="alert warning" id="left-out">
+    <p>
+      <b>
+        "The code leaves out {outside.screens.with_noun("screen", "screens")} that you expect, with {outside.visits.with_commas()} of {outside.all_visits.with_noun("visit", "visits")}."
+      </b>
+      " Outside its range it keeps the nearest columns and sidebar, which can make the cards unusable."
+    </p>
+  </div>
 }

@@ -1,4 +1,5 @@
-import test_tabs { css, open_tab }
+import test_tabs { BrowserTab, css, open_tab }
+import ./steps { enter }
 
 with test_tabs
 
@@ -33,4 +34,35 @@ test "the panel and the style sheet name the range" {
   tab.type("Widest", "1920")
   expect tab.has_text(css("#code hgroup"), "It's for screens of 1024 to 1920 px.")
   expect tab.has_text(css("#code [role=tabpanel]"), "/* Made for screens of 1024 to 1920 px.")
+}
+
+fn set_range(tab: BrowserTab, narrowest: Int, widest: Int) {
+  enter(tab, "Narrowest", "{narrowest}")
+  enter(tab, "Widest", "{widest}")
+}
+
+fn warnings(tab: BrowserTab) -> List<Text> { tab.texts(css("#left-out b")) }
+
+test "a warning on both tabs counts the screens outside the range" {
+  tab = open_tab("/")
+  expect tab.count(css("#left-out")) == 0
+
+  set_range(tab, 1024, 1920)
+  for language in ["CSS", "HTML"] {
+    tab.click(language)
+    expect warnings(tab)
+      == ["The code leaves out 9 screens that you expect, with 6,100 of 10,000 visits."]
+  }
+}
+
+test "a screen with no visits is warned of too" {
+  tab = open_tab("/")
+  tab.click("Mostly desks")
+  set_range(tab, 360, 3000)
+  expect tab.count(css("#left-out")) == 0  // This example's narrowest screen is 360 px.
+
+  tab.click("Add a screen")
+  enter(tab, "New screen width", "320")
+  enter(tab, "New screen visits", "0")
+  expect warnings(tab) == ["The code leaves out 1 screen that you expect, with 0 of 10,000 visits."]
 }
