@@ -1,5 +1,5 @@
 // What the exported code leaves out, since it's made for the design's range alone.
-import ./design { Design }
+import ./design { Design, Measures }
 import ./screens { Screen }
 
 // The expected screens that are outside the range. `all_visits` includes those inside it.
@@ -24,3 +24,28 @@ pub fn left_out(design: Design, screens: [Screen]) -> LeftOut? {
 }
 
 fn visits_of(screens: [Screen]) -> Int { screens.sum(screen => Int(screen.visits)) }
+
+// The design with its range widened to hold every expected screen. That may leave no room for a
+// card.
+pub fn widened(design: Design, screens: [Screen]) -> Measures {
+  claim every screen in screens { result.narrowest <= screen.width <= result.widest }
+  claim result.narrowest <= design.narrowest and result.widest >= design.widest
+
+  // An end only moves as far as a screen, and nothing else changes.
+  claim result.narrowest == design.narrowest or any it in screens { it.width == result.narrowest }
+  claim result.widest == design.widest or any it in screens { it.width == result.widest }
+  claim result == Measures { ..design, narrowest: result.narrowest, widest: result.widest }
+
+  // Nothing but a lack of room can be wrong with it, and the width that's named has none.
+  claim if result.conflict() is some(conflict) {
+    conflict is :no_room(width) and result.covers(width) and result.room(width) <= 0
+  }
+
+  var narrowest = design.narrowest, widest = design.widest
+  for screen in screens {
+    if screen.width < narrowest { narrowest = screen.width }
+    if screen.width > widest { widest = screen.width }
+  }
+
+  Measures { ..design, narrowest, widest }
+}

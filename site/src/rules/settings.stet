@@ -109,6 +109,13 @@ pub fn Entries.settle(edit self, design: Design) -> Design? {
   settled
 }
 
+// The range has been set some other way, so what was left in its fields goes. If the other entries
+// then don't conflict, they go too, since nothing would say that they aren't in the design.
+pub fn Entries.drop_range(edit self, design: Design) {
+  @typed.retain((setting, _) => setting is not (:narrowest | :widest))
+  _ = @settle(design)
+}
+
 pub fn explain(conflict: Conflict, measures: Measures) -> Text {
   match conflict {
     :cards_reversed =>

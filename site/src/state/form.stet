@@ -1,4 +1,5 @@
 // The design's fields. The page goes on showing the last design that worked while they're wrong.
+import ../rules/coverage { widened }
 import ../rules/design { Design }
 import ../rules/settings { Entries, Setting }
 import ./store
@@ -56,6 +57,14 @@ pub fn switch_sidebar(is_on: Bool) {
   @entries.switch_sidebar(is_on)
   settle(work.design)
   finish()
+}
+
+// This goes past the fields, so that an entry that's waiting neither holds it up nor comes along.
+pub fn widen_range() {
+  wider = Design.of(widened(work.design, work.screens)) else return
+  finish()
+  @entries.drop_range(wider)
+  store.change(project => project.design = wider)
 }
 
 pub fn discard() { (@entries, @typing) = (Entries(), none) }

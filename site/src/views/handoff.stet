@@ -1,9 +1,12 @@
 // The code to hand to a developer.
 import extra/code_view
 import widgets/tabs
-import ../rules/coverage { left_out }
+import ../rules/coverage { left_out, widened }
+import ../rules/settings { explain }
 import ../rules/snippets { markup, style_sheet }
+import ../state/form
 import ../state/work
+import ./words { span_text }
 
 table Language | label: Str {
   css          | "CSS"
@@ -13,7 +16,8 @@ table Language | label: Str {
 pub view Handoff() {
   var language = Language.css
 
-  <section class="panel" id="code">
+  // The tabindex keeps the focus here when the warning's button goes.
+  <section class="panel" id="code" tabindex="-1">
     <header>
       <hgroup>
         <h2>"Take the code"</h2>
@@ -51,6 +55,7 @@ pub view Handoff() {
 
 view LeftOutWarning() {
   outside = left_out(work.design, work.screens) else return
+  wider = widened(work.design, work.screens)
 
   <div class="alert warning" id="left-out">
     <p>
@@ -59,5 +64,12 @@ view LeftOutWarning() {
       </b>
       " Outside its range it keeps the nearest columns and sidebar, which can make the cards unusable."
     </p>
+    if wider.conflict() is some(conflict) {
+      <p>"The range can't be widened to hold every screen. {explain(conflict, wider)}"</p>
+    } else {
+      <button class="small" on.click={form.widen_range()}>
+        "Widen the range to {span_text(wider.narrowest, wider.widest)} px"
+      </button>
+    }
   </div>
 }

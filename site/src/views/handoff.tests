@@ -41,6 +41,8 @@ fn set_range(tab: BrowserTab, narrowest: Int, widest: Int) {
   enter(tab, "Widest", "{widest}")
 }
 
+fn range(tab: BrowserTab) -> (Text, Text) { (tab.value("Narrowest"), tab.value("Widest")) }
+
 fn warnings(tab: BrowserTab) -> List<Text> { tab.texts(css("#left-out b")) }
 
 test "a warning on both tabs counts the screens outside the range" {
@@ -65,4 +67,57 @@ test "a screen with no visits is warned of too" {
   enter(tab, "New screen width", "320")
   enter(tab, "New screen visits", "0")
   expect warnings(tab) == ["The code leaves out 1 screen that you expect, with 0 of 10,000 visits."]
+
+  tab.click("Widen the range to 320–3000 px")
+  expect range(tab) == ("320", "3000") and tab.count(css("#left-out")) == 0
+}
+
+test "the button widens both ends of the range, and one Undo takes it back" {
+  tab = open_tab("/")
+  set_range(tab, 1024, 1920)
+  tab.click("Widen the range to 320–2560 px")
+  expect range(tab) == ("320", "2560") and tab.count(css("#left-out")) == 0
+  expect tab.texts(css(".sizes b")) == ["210", "370", "573", "840"]
+  expect tab.is_focused(css("#code"))
+
+  tab.click("Undo")
+  expect range(tab) == ("1024", "1920")
+  expect warnings(tab)
+    == ["The code leaves out 9 screens that you expect, with 6,100 of 10,000 visits."]
+}
+
+test "there's no button if the wider range would leave no room for a card" {
+  tab = open_tab("/")
+  enter(tab, "Narrowest", "400")
+  enter(tab, "Side margins", "170")
+  expect warnings(tab)
+    == ["The code leaves out 5 screens that you expect, with 3,800 of 10,000 visits."]
+  expect tab.count(css("#left-out button")) == 0
+  expect tab.has_text(
+    css("#left-out"),
+    "On a screen of 320 px, the margins leave no room for a card.",
+  )
+}
+
+test "widening replaces what's left in the range's fields, and other wrong entries go on waiting" {
+  tab = open_tab("/")
+  set_range(tab, 1024, 1920)
+  enter(tab, "Widest", "wide")
+  enter(tab, "Gap", "big")
+  enter(tab, "Minimum card width", "300")
+  tab.click("Widen the range to 320–2560 px")
+  expect range(tab) == ("320", "2560")
+    and tab.texts(css(".sizes b")) == ["210", "370", "573", "840"]
+  expect tab.value("Gap") == "big"
+    and tab.has_text(css(".conflict"), "The minimum card width, 300 px")
+}
+
+test "widening doesn't bring in an entry that was waiting on the range, or leave it in its field" {
+  tab = open_tab("/")
+  set_range(tab, 1024, 500)
+  enter(tab, "Gap", "30")
+  tab.click("Widen the range to 320–2560 px")
+  expect range(tab) == ("320", "2560")
+    and tab.texts(css(".sizes b")) == ["210", "370", "573", "840"]
+  expect tab.value("Gap") == "16" and tab.count(css(".conflict")) == 0
 }
