@@ -1,5 +1,6 @@
 // What the exported code leaves out, since it's made for the design's range alone.
 import ./design { Design, Measures }
+import ./layout { lay_out }
 import ./screens { Screen }
 
 // The expected screens that are outside the range. `all_visits` includes those inside it.
@@ -48,4 +49,13 @@ pub fn widened(design: Design, screens: [Screen]) -> Measures {
   }
 
   Measures { ..design, narrowest, widest }
+}
+
+pub fn is_sidebar_left_out(design: Design) -> Bool {
+  claim result
+    == (design.has_sidebar and every screen in design.narrowest..=design.widest {
+      not lay_out(design, screen).has_sidebar()
+    })
+
+  design.has_sidebar and design.sidebar_from > design.widest
 }

@@ -21,3 +21,6 @@ test "widening can reach a sidebar that leaves no room, though the screen itself
   design: Design = Measures { widest: 900, sidebar_width: 1000 }
   expect widened(design, [at(1920)]).conflict() == :no_room(1024)
 }
+
+expect is_sidebar_left_out(Measures { widest: 1023 })
+expect not is_sidebar_left_out(Measures { widest: 1024 })

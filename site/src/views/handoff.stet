@@ -1,7 +1,7 @@
 // The code to hand to a developer.
 import extra/code_view
 import widgets/tabs
-import ../rules/coverage { left_out, widened }
+import ../rules/coverage { is_sidebar_left_out, left_out, widened }
 import ../rules/settings { explain }
 import ../rules/snippets { markup, style_sheet }
 import ../state/form
@@ -36,6 +36,11 @@ pub view Handoff() {
       </tabs.Tabs>
     </header>
     <LeftOutWarning/>
+    if is_sidebar_left_out(work.design) {
+      <p class="alert" id="no-sidebar">
+        "The code has no sidebar, since that appears at {work.design.sidebar_from} px, and the range ends at {work.design.widest} px."
+      </p>
+    }
     <tabs.Panel id="language">
       match @language {
         :css => <code_view.Code

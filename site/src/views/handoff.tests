@@ -1,4 +1,4 @@
-import test_tabs { BrowserTab, css, open_tab }
+import test_tabs { BrowserTab, css, open_tab, role }
 import ./steps { enter }
 
 with test_tabs
@@ -120,4 +120,18 @@ test "widening doesn't bring in an entry that was waiting on the range, or leave
   expect range(tab) == ("320", "2560")
     and tab.texts(css(".sizes b")) == ["210", "370", "573", "840"]
   expect tab.value("Gap") == "16" and tab.count(css(".conflict")) == 0
+}
+
+test "a note says why the code has no sidebar, for as long as that's switched on" {
+  tab = open_tab("/")
+  expect tab.count(css("#no-sidebar")) == 0
+
+  enter(tab, "Widest", "900")
+  warning = "The code leaves out 6 screens that you expect, with 4,200 of 10,000 visits."
+  expect warnings(tab) == [warning]
+  expect tab.texts(css("#no-sidebar"))
+    == ["The code has no sidebar, since that appears at 1024 px, and the range ends at 900 px."]
+
+  tab.click(role(:switch, "Sidebar"))
+  expect tab.count(css("#no-sidebar")) == 0 and warnings(tab) == [warning]
 }
