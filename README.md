@@ -42,7 +42,8 @@ The code is made for the range alone, which is set under "Screens to check".
   code on both tabs. It gives the number of such screens, and their visits out of all the visits.
 - Its button widens the range just enough to hold every expected screen. It never narrows either
   end, changes nothing else in the project, and is one step for Undo. It replaces any unfinished
-  entry for the range. Other entries go on waiting if they're still wrong, and otherwise are dropped.
+  entry for the range. Other entries go on waiting if they're still wrong, and otherwise are
+  dropped.
 - If the wider range would leave no room for a card, there's no button, and the warning says at
   which width. That's the narrowest screen's, or else the one where the sidebar appears.
 - If the sidebar is on but only appears past the end of the range, the code has no sidebar, and
@@ -63,8 +64,8 @@ The code is made for the range alone, which is set under "Screens to check".
   square images, and any other fixed shape gives the same widths and percentages.
 - The largest image covers the widest card in the range at the highest expected density, or at 1× if
   that's higher. So it may get none of the expected visits. A screen outside the range is left out.
-  Images are ready for the sharpest screen that's expected in the range, and no more, so a 3.5× phone
-  can get a soft one if only 3× is expected.
+  Images are ready for the sharpest screen that's expected in the range, and no more, so a 3.5×
+  phone can get a soft one if only 3× is expected.
 - In the exported code, a screen outside the range has the columns and the sidebar of the nearest
   one inside it. Its cards grow no wider than the widest in the range, even if the design's maximum
   would allow it, since there's no image for them.
@@ -108,6 +109,12 @@ values that the page works out, and stops before they're drawn or written as tex
 - **The image widths are the best there are.** No set of as many widths or fewer that keeps every
   card sharp wastes fewer pixels on the expected screens. The counts of wasted pixels, and of the
   visits that get each image, are right. (chooser.stet, plan.stet, tally.stet)
+- **The screens that the code leaves out are counted right.** There's a count just when an expected
+  screen is outside the range, and its numbers of screens and visits are exact. The sidebar is said
+  to be left out just when it's on and no width in the range has it. (coverage.stet)
+- **The widened range holds every expected screen, and is no wider than that needs.** Neither end
+  moves inward, and no other measure changes. It's only refused for a width in it that has no room
+  for a card. Putting it in the project is only tested. (coverage.stet)
 - **Opening a link, or bringing a project back, loses none of your own.** Each is either open or set
   aside afterward, unless it's just the page's example or an unchanged link's. Saving them in the
   browser is only tested. (workspace.stet)
@@ -119,8 +126,11 @@ don't overflow is checked at run time, and tested at the limits.
 ## What's only tested
 
 - All that's drawn or worded: the sketch, the charts, the tables, the percentages and the warnings'
-  sentences. Page tests read these back, and press the remedies' buttons.
-- Reading what's typed or pasted, and rounding a density up. Saving, Undo and the text of a link.
+  sentences. Page tests read these back, and press the remedies' buttons and the one that widens
+  the range.
+- Reading what's typed or pasted, and rounding a density up. report.tests reads generated lines
+  back, however they're quoted and spaced.
+- Saving, Undo and the text of a link.
 - That no image is added for nothing. The proof would allow a spare one, within the budget.
 - The text of the exported CSS and HTML. snippets.tests reads it back for generated designs and
   screens, and works out each width's columns, card and image.

@@ -135,3 +135,16 @@ test "a note says why the code has no sidebar, for as long as that's switched on
   tab.click(role(:switch, "Sidebar"))
   expect tab.count(css("#no-sidebar")) == 0 and warnings(tab) == [warning]
 }
+
+test "the warning and its button cope with the most screens and visits, at both limits" {
+  tab = open_tab("/")
+  tab.click("Paste from analytics")
+  tab.paste("Screens", (`1" watch, 200, 5, "100,000,000"` + "\n7680, 5, 100000000\n").repeat(100))
+  tab.click("Replace the screens")
+  expect warnings(tab) == [
+    "The code leaves out 200 screens that you expect, with 20,000,000,000 of 20,000,000,000 visits.",
+  ]
+
+  tab.click("Widen the range to 200–7680 px")
+  expect tab.is_visible("20,000,000,000 visits from 200 screens.") and warnings(tab) == []
+}
