@@ -31,7 +31,7 @@ In a pasted report, a quotation mark opens a quoted cell only if it's the first 
 spaces aside. In a cell that isn't quoted it's an ordinary character, as in `27" iMac`. Spaces after
 the closing mark are ignored. A quoted cell that's never closed refuses the whole report, and so
 does other text after the closing mark. A quoted name can hold commas, semicolons and tabs, and
-`""` stands for a mark in it.
+`""` stands for a mark in it. A first line with no digits is a heading, and is skipped unread.
 
 ## The screens that the code is for
 
