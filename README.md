@@ -9,7 +9,8 @@ no server. It's written in Stet, whose pages are experimental, and has only been
 
 ## Using it
 
-1. Enter the card widths, the gap, the margins and the sidebar.
+1. Enter the card widths, the gap, the margins and the sidebar. Add tiers to give phones, tablets
+   and desks their own measures.
 2. Drag the sketched window or the sawtooth under it, or press Sweep. On a chart, the arrow keys
    move by a pixel, or by ten with Shift, and Page Up and Page Down move by a breakpoint.
 3. Read the warnings. A half-empty last row comes with changes that would clear it.
@@ -33,6 +34,35 @@ the closing mark are ignored. A quoted cell that's never closed refuses the whol
 does other text after the closing mark. A quoted name can hold commas, semicolons and tabs, and
 `""` stands for a mark in it. A first line with no digits is a heading, and is skipped unread.
 
+## Tiers
+
+A design has one to four tiers, numbered from the narrowest up. Each has its own minimum and maximum
+card width, most columns, gap and side margins. Products, the sidebar and the range are shared.
+
+- The first tier starts at 200 px. Each later one starts above the one before, and at 7680 at most.
+  A tier lasts until the pixel before the next.
+- At every width in the range, the layout is what a design with only that width's tier would give.
+- A tier with no width in the range is kept, and marked as unused. It changes no answer and none of
+  the code. Its start still has to be in order, and its minimum can't be over its maximum.
+- "Add a tier" starts one at the sketch's width, as a copy of the tier there, unless one starts
+  there already or there are four. Any tier but the first can be removed, and its widths go to the
+  one before, unless that would leave no room for a card. The page says why it refuses either. Each
+  is one step for Undo, and leaves you editing the tier that got the widths.
+- Adding or removing a tier works on the last design that worked. Unfinished entries stay with
+  their tiers if they're still wrong, and otherwise are dropped.
+- Choosing a tier in use moves the sketch to its first width in the range, unless it's in that tier
+  already. Moving the sketch doesn't change which tier you're editing.
+- If there are several tiers, a wrong entry's message names its tier, and shows from any of them.
+- A tier's start is a breakpoint, even if the columns stay the same.
+- Every loss of columns has its own warning, which lasts until there are at least as many as just
+  before it, or the range ends. So two can overlap. Its cause is whatever changes at that pixel. If
+  a tier starts just where the sidebar appears, it names both, even if one alone would take as many.
+- The other warnings judge each width by its own tier, and run on across a tier's start. As at any
+  breakpoint, a half-empty row gets a new warning if the number of columns changes.
+- The suggested numbers of products suit every tier. The button that limits columns lowers only the
+  tiers that have a half-empty row, each to the highest limit that clears it, in one step for Undo.
+- Tiers are saved, and travel in links. A project or a link from before there were tiers has one.
+
 ## The screens that the code is for
 
 The code is made for the range alone, which is set under "Screens to check".
@@ -45,7 +75,7 @@ The code is made for the range alone, which is set under "Screens to check".
   entry for the range. Other entries go on waiting if they're still wrong, and otherwise are
   dropped.
 - If the wider range would leave no room for a card, there's no button, and the warning says at
-  which width. That's the narrowest screen's, or else the one where the sidebar appears.
+  which width. That's the first with no room, which may be in a tier that's unused until then.
 - If the sidebar is on but only appears past the end of the range, the code has no sidebar, and
   "Take the code" says so.
 
@@ -66,9 +96,9 @@ The code is made for the range alone, which is set under "Screens to check".
   that's higher. So it may get none of the expected visits. A screen outside the range is left out.
   Images are ready for the sharpest screen that's expected in the range, and no more, so a 3.5×
   phone can get a soft one if only 3× is expected.
-- In the exported code, a screen outside the range has the columns and the sidebar of the nearest
-  one inside it. Its cards grow no wider than the widest in the range, even if the design's maximum
-  would allow it, since there's no image for them.
+- In the exported code, a screen outside the range has the columns, sidebar, gap and margins of the
+  nearest one inside it. Its cards grow no wider than that tier's maximum, or than the widest in the
+  range, since there's no image for them.
 - Screen widths are those of media queries, which include a scroll bar. In the exported CSS, a
   scroll bar comes out of the margins. Where they're too narrow for it, the cards give up the rest,
   down to nothing. The CSS doesn't override a site's scroll bar. If a site forces a bar or a gutter
