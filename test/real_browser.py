@@ -10,12 +10,12 @@ import browser
 
 DESIGNS = [
     "Measures {}",
-    "Measures { min_card: 201, max_card: 233, gap: 7, margin: 11, max_columns: 4, widest: 1700 }",
-    "Measures { min_card: 300, max_card: 400, sidebar_from: 500, sidebar_width: 350, widest: 1400 }",
-    "Measures { gap: 0, margin: 0, narrowest: 1100, widest: 1500 }",
+    "Measures { tiers: [Tier { min_card: 201, max_card: 233, gap: 7, margin: 11, max_columns: 4 }], widest: 1700 }",
+    "Measures { tiers: [Tier { min_card: 300, max_card: 400 }], sidebar_from: 500, sidebar_width: 350, widest: 1400 }",
+    "Measures { tiers: [Tier { gap: 0, margin: 0 }], narrowest: 1100, widest: 1500 }",
     "Measures { has_sidebar: false, widest: 1200 }",
-    "Measures { margin: 0, widest: 1400 }",
-    "Measures { margin: 5, gap: 3, min_card: 40, max_columns: 40, widest: 1100 }",
+    "Measures { tiers: [Tier { margin: 0 }], widest: 1400 }",
+    "Measures { tiers: [Tier { margin: 5, gap: 3, min_card: 40, max_columns: 40 }], widest: 1100 }",
 ]
 
 # Each has the width that its scroll bar takes, and its own style.

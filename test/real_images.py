@@ -14,7 +14,7 @@ import browser
 PROJECTS = [
     "Project {}",
     """Project {
-      design: Measures { margin: 0, gap: 7, max_card: 233, max_columns: 6, widest: 1500 },
+      design: Measures { tiers: [Tier { margin: 0, gap: 7, max_card: 233, max_columns: 6 }], widest: 1500 },
       screens: [
         Screen { name: "", width: 393, density: 2750, visits: 5 },
         Screen { name: "", width: 1093, density: 1500, visits: 5 },

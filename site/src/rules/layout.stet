@@ -1,5 +1,5 @@
 // How a design is laid out on one screen.
-import ./design { Design, ScreenWidth }
+import ./design { Design, ScreenWidth, Tier }
 
 // From left to right, a screen has a margin, the sidebar and a gap if there's a sidebar, the cards
 // with a gap between each two, and another margin.
@@ -22,48 +22,52 @@ pub fn Layout.gap_count(self) -> Int {
   if @sidebar > 0 { @columns } else { @columns - 1 }
 }
 
-// Whether so many cards of this width fit side by side, with the design's margins and sidebar.
+// Whether so many cards of this width fit side by side, with the sidebar and the tier's margins.
 pub spec fn fits(design: Design, screen: Int, columns: Int, card: Int) -> Bool {
+  tier = design.tier_at(screen)
   has_sidebar = design.has_sidebar and screen >= design.sidebar_from
-  sidebar = if has_sidebar { design.sidebar_width + design.gap } else { 0 }
-  2 * design.margin + sidebar + columns * card + (columns - 1) * design.gap <= screen
+  sidebar = if has_sidebar { design.sidebar_width + tier.gap } else { 0 }
+  2 * tier.margin + sidebar + columns * card + (columns - 1) * tier.gap <= screen
 }
 
 // The cards all have one width, so the pixels that they can't share go to the margins.
 pub fn lay_out(design: Design, screen: ScreenWidth) -> Layout {
+  spec own = design.tier_at(screen)
+
   require design.covers(screen)
   claim never panics
-  claim result.screen == screen and result.gap == design.gap
+  claim result.screen == screen and result.gap == own.gap
   claim result.sidebar
     == if design.has_sidebar and screen >= design.sidebar_from { design.sidebar_width } else { 0 }
-  claim design.margin <= result.left_margin <= result.right_margin <= result.left_margin + 1
+  claim own.margin <= result.left_margin <= result.right_margin <= result.left_margin + 1
 
-  // There are as many columns as fit, up to the design's limit.
-  claim result.columns <= design.max_columns
-  claim result.columns == design.max_columns
-    or not fits(design, screen, result.columns + 1, design.min_card)
+  // There are as many columns as fit, up to the tier's limit.
+  claim result.columns <= own.max_columns
+  claim result.columns == own.max_columns
+    or not fits(design, screen, result.columns + 1, own.min_card)
 
   // The cards are as wide as fits, up to the maximum. One is only under the minimum if it's alone
   // in its row, and the minimum doesn't fit.
-  claim result.card <= design.max_card
-  claim result.card == design.max_card or not fits(design, screen, result.columns, result.card + 1)
-  claim (result.card < design.min_card) == not fits(design, screen, 1, design.min_card)
-  claim result.card >= design.min_card or result.columns == 1
+  claim result.card <= own.max_card
+  claim result.card == own.max_card or not fits(design, screen, result.columns, result.card + 1)
+  claim (result.card < own.min_card) == not fits(design, screen, 1, own.min_card)
+  claim result.card >= own.min_card or result.columns == 1
 
+  tier = design.tier_at(screen)
   room = design.room(screen)
-  columns = ((room + design.gap) / (design.min_card + design.gap)).clamp(1, design.max_columns)
-  for_cards = room - (columns - 1) * design.gap
-  card = min(for_cards / columns, design.max_card)
+  columns = ((room + tier.gap) / (tier.min_card + tier.gap)).clamp(1, tier.max_columns)
+  for_cards = room - (columns - 1) * tier.gap
+  card = min(for_cards / columns, tier.max_card)
   spare = for_cards - columns * card
 
   Layout {
     screen,
-    left_margin: design.margin + spare / 2,
+    left_margin: tier.margin + spare / 2,
     sidebar: if design.shows_sidebar(screen) { design.sidebar_width } else { 0 },
     columns,
     card,
-    gap: design.gap,
-    right_margin: design.margin + spare - spare / 2,
+    gap: tier.gap,
+    right_margin: tier.margin + spare - spare / 2,
   }
 }
 
@@ -76,10 +80,11 @@ pub fn Layout.column_left(self, column: Int) -> Int {
   first + column * (@card + @gap)
 }
 
-// Apart from where the sidebar appears, one more pixel adds one column or none, and cards only get
-// narrower when a column is added. The sidebar never adds one.
+// Inside a tier, and apart from where the sidebar appears, one more pixel adds one column or none,
+// and cards only get narrower when a column is added. The sidebar never adds one.
 pub proof fn one_pixel_wider(design: Design, screen: ScreenWidth) {
   require design.narrowest <= screen < design.widest
+  require design.position_at(screen) == design.position_at(screen + 1)
 
   spec before = lay_out(design, screen)
   spec after = lay_out(design, screen + 1)
@@ -91,9 +96,21 @@ pub proof fn one_pixel_wider(design: Design, screen: ScreenWidth) {
   }
 }
 
-// Once the sidebar is there, a wider screen never has fewer columns.
+// With the same tier and sidebar, a wider screen never has fewer columns.
 pub proof fn columns_only_grow(design: Design, narrower: ScreenWidth, wider: ScreenWidth) {
   require design.narrowest <= narrower <= wider <= design.widest
+  require design.position_at(narrower) == design.position_at(wider)
   require design.shows_sidebar(narrower) == design.shows_sidebar(wider)
   claim lay_out(design, narrower).columns <= lay_out(design, wider).columns
+}
+
+// A width's layout is what any design with the same sidebar and the same measures at that width
+// would give, such as one with only that tier. So no other tier has a say in it.
+pub proof fn only_own_tier_matters(design: Design, other: Design, screen: ScreenWidth) {
+  require design.covers(screen) and other.covers(screen)
+  require other.tier_at(screen)
+    == Tier { ..design.tier_at(screen), start: other.tier_at(screen).start }
+  require (other.has_sidebar, other.sidebar_from, other.sidebar_width)
+    == (design.has_sidebar, design.sidebar_from, design.sidebar_width)
+  claim lay_out(design, screen) == lay_out(other, screen)
 }

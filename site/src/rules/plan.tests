@@ -1,4 +1,4 @@
-import ./design { Measures }
+import ./design { Measures, Tier }
 
 fn screen(width: Int, density: Int, visits: Int) -> Screen {
   Screen { name: "", width, density, visits }
@@ -22,7 +22,13 @@ test "with no screens, one image serves every width at 1×" {
 }
 
 test "a card that the sidebar makes wider sets the ceiling" {
-  design = Measures { max_card: 400, narrowest: 600, sidebar_from: 1000, sidebar_width: 625 }
+  design = Measures {
+    tiers: [Tier { max_card: 400 }],
+    narrowest: 600,
+    sidebar_from: 1000,
+    sidebar_width: 625,
+  }
+
   expect ceiling(Survey(design), [screen(820, 2000, 1)]) == 654
 }
 

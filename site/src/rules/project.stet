@@ -15,7 +15,8 @@ pub data Project {
   own_widths: Text = "300, 600, 900",
 }
 
-pub Project is Json
+// An old link has to be read as the version that it was made with, just as a saved project does.
+pub Project is Json { is_saved = true }
 
 const link_prefix = "project="
 

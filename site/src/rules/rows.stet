@@ -1,5 +1,5 @@
 // How the products fall into rows, and where that leaves the last one half empty.
-import ./design { ColumnLimit, Design, Measures, ProductCount, ScreenWidth, most_products }
+import ./design { ColumnLimit, Design, Measures, ProductCount, ScreenWidth, Tier, most_products }
 import ./layout { lay_out }
 import ./runs { Run, are_in_order, runs_of }
 import ./survey { Survey }
@@ -111,13 +111,13 @@ pub fn tidier_counts(survey: Survey) -> List<ProductCount> {
 // The highest limit on columns, up to the design's own, that leaves no last row half empty.
 pub fn tidier_limit(survey: Survey) -> ColumnLimit {
   claim never panics
-  claim result <= survey.design.max_columns and is_tidy_within(survey, result)
-  claim every higher in result + 1..=survey.design.max_columns {
+  claim result <= survey.design.tiers[0].max_columns and is_tidy_within(survey, result)
+  claim every higher in result + 1..=survey.design.tiers[0].max_columns {
     not is_tidy_within(survey, higher)
   }
 
   runs = column_runs(survey)
-  for limit in reverse 2..=survey.design.max_columns {
+  for limit in reverse 2..=survey.design.tiers[0].max_columns {
     if not runs.any(run => is_half_empty(survey.design.products, min(run.value, limit))) {
       return limit
     }
@@ -154,9 +154,14 @@ pub proof fn offered_count_works(survey: Survey, changed: Design, screen: Screen
 }
 
 pub proof fn offered_limit_works(survey: Survey, changed: Design, screen: ScreenWidth) {
-  require changed == Measures { ..survey.design, max_columns: tidier_limit(survey) }
+  require changed == Measures {
+    ..survey.design,
+    tiers: [Tier { ..survey.design.tiers[0], max_columns: tidier_limit(survey) }],
+  }
+
   require changed.covers(screen)
   claim not is_half_empty(changed.products, lay_out(changed, screen).columns)
 
-  prove lay_out(changed, screen).columns == min(survey.at(screen).columns, changed.max_columns)
+  prove lay_out(changed, screen).columns
+    == min(survey.at(screen).columns, changed.tiers[0].max_columns)
 }

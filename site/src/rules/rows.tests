@@ -17,18 +17,21 @@ test "a number of columns that comes back after the sidebar is reported both tim
 }
 
 test "the nearest tidy counts are offered" {
-  expect tidier_counts(Survey(Measures { max_columns: 4, products: 15 })) == [12, 20]
-  expect tidier_counts(Survey(Measures { max_columns: 4, products: 5 })) == [8]
-  expect tidier_counts(Survey(Measures { max_columns: 2, products: 500 })) == [498]
+  expect tidier_counts(Survey(Measures { tiers: [Tier { max_columns: 4 }], products: 15 }))
+    == [12, 20]
+  expect tidier_counts(Survey(Measures { tiers: [Tier { max_columns: 4 }], products: 5 })) == [8]
+  expect tidier_counts(Survey(Measures { tiers: [Tier { max_columns: 2 }], products: 500 }))
+    == [498]
 }
 
 test "the counts at both ends of what's allowed can be offered" {
-  expect tidier_counts(Survey(Measures { max_columns: 2, products: 499 })) == [498, 500]
-  expect tidier_counts(Survey(Measures { max_columns: 1, products: 2 })) == [1, 3]
+  expect tidier_counts(Survey(Measures { tiers: [Tier { max_columns: 2 }], products: 499 }))
+    == [498, 500]
+  expect tidier_counts(Survey(Measures { tiers: [Tier { max_columns: 1 }], products: 2 })) == [1, 3]
 }
 
 test "no count is offered if none would do" {
-  crowded = Measures { min_card: 40, gap: 0, max_columns: 40 }
+  crowded = Measures { tiers: [Tier { min_card: 40, gap: 0, max_columns: 40 }] }
   expect tidier_counts(Survey(crowded)) == []
 }
 

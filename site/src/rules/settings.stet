@@ -20,11 +20,11 @@ pub table Setting | label: Str           | unit: Str | low: Int | high: Int | us
 
 pub fn Setting.value_in(self, measures: Measures) -> Int {
   match self {
-    :min_card => measures.min_card
-    :max_card => measures.max_card
-    :gap => measures.gap
-    :margin => measures.margin
-    :max_columns => measures.max_columns
+    :min_card => measures.tiers[0].min_card
+    :max_card => measures.tiers[0].max_card
+    :gap => measures.tiers[0].gap
+    :margin => measures.tiers[0].margin
+    :max_columns => measures.tiers[0].max_columns
     :products => measures.products
     :sidebar_from => measures.sidebar_from
     :sidebar_width => measures.sidebar_width
@@ -43,11 +43,11 @@ pub fn Setting.set(self, take measures: Measures, value: Int) -> Measures? {
   }
 
   match self {
-    :min_card => measures.min_card = try CardWidth.of(value)
-    :max_card => measures.max_card = try CardWidth.of(value)
-    :gap => measures.gap = try Spacing.of(value)
-    :margin => measures.margin = try Spacing.of(value)
-    :max_columns => measures.max_columns = try ColumnLimit.of(value)
+    :min_card => measures.tiers[0].min_card = try CardWidth.of(value)
+    :max_card => measures.tiers[0].max_card = try CardWidth.of(value)
+    :gap => measures.tiers[0].gap = try Spacing.of(value)
+    :margin => measures.tiers[0].margin = try Spacing.of(value)
+    :max_columns => measures.tiers[0].max_columns = try ColumnLimit.of(value)
     :products => measures.products = try ProductCount.of(value)
     :sidebar_from => measures.sidebar_from = try ScreenWidth.of(value)
     :sidebar_width => measures.sidebar_width = try SidebarWidth.of(value)
@@ -94,7 +94,7 @@ pub fn Entries.applied_to(self, design: Design) -> Measures {
   var measures = Measures { ..design, has_sidebar: @has_sidebar else design.has_sidebar }
   for setting, text in @typed {
     value = read_whole(text) else continue
-    measures = setting.set(measures, value) else continue
+    measures = setting.set(copy measures, value) else continue
   }
 
   measures
@@ -118,12 +118,24 @@ pub fn Entries.drop_range(edit self, design: Design) {
 
 pub fn explain(conflict: Conflict, measures: Measures) -> Text {
   match conflict {
-    :cards_reversed =>
-      "The minimum card width, {measures.min_card} px, is over the maximum, {measures.max_card} px."
+    :out_of_order(position) => {
+      (earlier, later) = (measures.tiers[position - 1], measures.tiers[position])
+      "Tier {position} starts at {earlier.start} px and tier {position + 1} at {later.start} px, but each has to start above the one before."
+    }
+    :cards_reversed(position) => {
+      tier = measures.tiers[position]
+      "The minimum card width{in_tier(measures, position)}, {tier.min_card} px, is over the maximum, {tier.max_card} px."
+    }
     :range_reversed => "The narrowest screen has to be narrower than the widest."
     :no_room(screen) => {
       culprits = if measures.shows_sidebar(screen) { "sidebar and margins" } else { "margins" }
-      "On a screen of {screen} px, the {culprits} leave no room for a card."
+      place = in_tier(measures, measures.position_at(screen))
+      "On a screen of {screen} px{place}, the {culprits} leave no room for a card."
     }
   }
+}
+
+// A design's only tier needs no name.
+pub fn in_tier(measures: Measures, position: Int) -> Text {
+  if measures.tiers.size == 1 { "" } else { " in tier {position + 1}" }
 }

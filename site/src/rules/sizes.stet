@@ -5,7 +5,7 @@
 // capped at the widest card that still gets the same images. `sizes="auto"` won't do instead, since
 // it may measure the card before the style sheet has come.
 import ./chooser { ImageWidth, is_ascending, is_sorted }
-import ./design { Design, ScreenWidth }
+import ./design { Design, ScreenWidth, Tier }
 import ./layout { Layout, lay_out }
 import ./plan { expected_densities, image_for, is_sharp, sharpest }
 import ./runs { Run, are_in_order, are_runs_of, runs_of }
@@ -19,17 +19,13 @@ pub data Formula { cap: Int, overhead: Int, columns: Int }
 
 // The width of everything in a row but the cards, with the margins at their least.
 pub fn overhead(design: Design, shape: Shape) -> Int {
-  sidebar = if shape.has_sidebar { design.sidebar_width + design.gap } else { 0 }
-  2 * design.margin + sidebar + (shape.columns - 1) * design.gap
+  sidebar = if shape.has_sidebar { design.sidebar_width + shape.tier.gap } else { 0 }
+  2 * shape.tier.margin + sidebar + (shape.columns - 1) * shape.tier.gap
 }
 
-// The exported style sheet lets no card be wider than this, on any screen. It may be under the
-// design's maximum, since past the end of the range there's no image for a card that grows further.
-pub fn card_limit(survey: Survey) -> Int {
-  claim every layout in survey.layouts { layout.card <= result <= survey.design.max_card }
-
-  survey.with_widest_card().card
-}
+// The exported style sheet lets none of a tier's cards be wider than this, on any screen. Past the
+// end of the range, there's no image for a card that outgrows the widest in it.
+pub fn card_limit(tier: Tier, widest_card: Int) -> Int { min(tier.max_card, widest_card) }
 
 // The formula for each stretch of widths, from the narrowest up.
 pub fn sizes_for(survey: Survey, images: [ImageWidth], densities: [Density]) -> List<Run<Formula>> {
@@ -51,20 +47,21 @@ pub fn sizes_for(survey: Survey, images: [ImageWidth], densities: [Density]) -> 
   claim every screen: ScreenWidth {
     if screen > design.widest {
       in_force(result, screen) is some(formula)
-        and formula.cap == card_limit(survey)
+        and formula.cap == card_limit(design.tier_at(design.widest), survey.with_widest_card().card)
         and shares_row(formula, design, lay_out(design, design.widest))
     }
   }
 
   limits = limits_of(images, densities)
-  widest_card = card_limit(survey)
+  widest_card = survey.with_widest_card().card
   var formulas =
     survey.layouts.map(layout => formula_for(survey.design, layout, limits, widest_card))
   prove every i, formula in formulas { is_faithful(formula, survey.layouts[i], images, densities) }
 
   // Past the end of the range, the cards go on growing up to the style sheet's limit.
   last = formulas[formulas.size - 1]
-  formulas.push(Formula { ..last, cap: widest_card })
+  last_tier = survey.design.tier_at(survey.design.widest)
+  formulas.push(Formula { ..last, cap: card_limit(last_tier, widest_card) })
   sizes = runs_of(survey.design.narrowest, formulas)
   prove every screen: ScreenWidth {
     in_force(sizes, screen) == formulas[(screen - design.narrowest).clamp(0, formulas.size - 1)]
@@ -90,14 +87,16 @@ fn formula_for(design: Design, layout: Layout, limits: [Int], widest_card: Int) 
   proved require is_sorted(limits)
     and design.covers(layout.screen)
     and layout == lay_out(design, layout.screen)
-    and layout.card <= widest_card <= design.max_card
+    and layout.card <= widest_card
   claim rounds_to_card(result, layout) and shares_row(result, design, layout)
   claim every limit in limits { limit < layout.card or result.cap <= limit }
 
+  shape = shape_of(design, layout)
+  most = card_limit(shape.tier, widest_card)
   next = limits.get(limits.partition_point(limit => limit < layout.card))
   Formula {
-    cap: min(next else widest_card, widest_card),
-    overhead: overhead(design, shape_of(layout)),
+    cap: min(next else most, most),
+    overhead: overhead(design, shape),
     columns: layout.columns,
   }
 }

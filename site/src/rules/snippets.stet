@@ -1,6 +1,6 @@
 // The CSS and HTML that put a design and its images on a real page.
 import ./chooser { ImageWidth }
-import ./design { Design }
+import ./design { Design, Tier }
 import ./runs { Run }
 import ./screens { Density }
 import ./sizes { Formula, card_limit, overhead, sizes_for }
@@ -10,8 +10,11 @@ import ./survey { Band, Survey }
 pub fn style_sheet(survey: Survey) -> Text {
   design = survey.design
   bands = survey.bands()
-  var css = base_rules(design, bands[0], card_limit(survey))
+  widest_card = survey.with_widest_card().card
+  var css = base_rules(design, bands[0], widest_card)
   for band in bands[1..] {
+    tier = band.value.tier
+    if band.from == tier.start { css.add("\n\n" + tier_rules(tier, widest_card)) }
     css.add("\n@media (min-width: {band.from}px) \{ .shop \{ {variables(design, band)} } }")
   }
 
@@ -27,30 +30,60 @@ fn variables(design: Design, band: Band) -> Text {
 }
 
 fn base_rules(design: Design, first: Band, widest_card: Int) -> Text {
+  tier = first.value.tier
   """
     /* Made for screens of {design.narrowest} to {design.widest} px. Any other gets the nearest layout, which may not suit it. */
     .shop \{
       {variables(design, first)}
       --room: calc(100vw + 0.01px - var(--overhead)); /* 100vw can come out a hair short. */
       /* The images are made for cards of up to {widest_card}px. */
-      --card: min({widest_card}px, round(down, var(--room) / var(--columns), 1px));
+      --card: {card_width(tier, widest_card)};
       --spare: calc(100% - var(--overhead) - var(--columns) * var(--card));
       display: flex;
-      gap: {design.gap}px;
-      margin-inline-start: max(0px, {design.margin}px + round(down, var(--spare) / 2, 1px));
+      gap: {tier.gap}px;
+      margin-inline-start: {margin_width(tier)};
     }
     .cards \{
       /* This is only under --card where the margins are too narrow to hold a scroll bar. */
-      --fit: round(down, (100% + {design.gap}px + 0.01px) / var(--columns) - {design.gap}px, 1px);
+      --fit: {fitting_width(tier)};
       flex: 1;
       min-width: 0;
       display: grid;
       grid-template-columns: repeat(var(--columns), min(var(--card), var(--fit)));
-      gap: {design.gap}px;
+      gap: {tier.gap}px;
     }
     .cards img \{ width: 100%; height: auto; }
 
     """
+}
+
+// These replace all that the base rules took from the range's first tier.
+fn tier_rules(tier: Tier, widest_card: Int) -> Text {
+  """
+    @media (min-width: {tier.start}px) \{
+      .shop \{
+        --card: {card_width(tier, widest_card)};
+        gap: {tier.gap}px;
+        margin-inline-start: {margin_width(tier)};
+      }
+      .cards \{
+        --fit: {fitting_width(tier)};
+        gap: {tier.gap}px;
+      }
+    }
+    """
+}
+
+fn card_width(tier: Tier, widest_card: Int) -> Text {
+  "min({card_limit(tier, widest_card)}px, round(down, var(--room) / var(--columns), 1px))"
+}
+
+fn margin_width(tier: Tier) -> Text {
+  "max(0px, {tier.margin}px + round(down, var(--spare) / 2, 1px))"
+}
+
+fn fitting_width(tier: Tier) -> Text {
+  "round(down, (100% + {tier.gap}px + 0.01px) / var(--columns) - {tier.gap}px, 1px)"
 }
 
 fn sidebar_rules(design: Design, is_always_shown: Bool = false) -> Text {

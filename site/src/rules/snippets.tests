@@ -1,5 +1,5 @@
 // The scripts in test/ check what Chromium makes of these.
-import ./design { Measures }
+import ./design { Measures, Tier }
 import ./plan { Budget, best_plans, expected_densities, image_for }
 import ./project { Project }
 import ./screens { Screen, need }
@@ -54,15 +54,26 @@ fn figures(text: Str, marker: Str) -> List<List<Int>> {
   })
 }
 
+// The figures in the declaration that's in force on this screen.
+fn declared(css: Str, marker: Str, screen: Int) -> List<Int> {
+  var from = 0, found = List<Int>()
+  for line in css.lines() {
+    if line.starts_with("@media (min-width") { from = figures(line, "@media")[0][0] }
+    if from <= screen and line.contains(marker) { found = figures(line, marker)[0] }
+  }
+
+  found
+}
+
 // These read the exported text as a browser would, so they can try far more designs than the
 // scripts do. The first gives the columns and the card's width.
 fn styled(survey: Survey, screens: [Int]) -> List<(Int, Int)> {
   css = style_sheet(survey)
   rules = figures(css, "--columns: ")
-  max_card = figures(css, "--card: ")[0][0]
   screens.map(screen => {
     rule = rules.last_where(it => it.size == 2 or it[0] <= screen) else panic("no rule")
     [columns, rest] = rule[rule.size - 2..] else panic("a rule has two variables")
+    max_card = declared(css, "--card: ", screen)[0]
     (columns, min(max_card, (screen - rest) / columns))
   })
 }

@@ -1,10 +1,11 @@
 // A design, laid out at every width in its range. No width is skipped or guessed from its
-// neighbors, since the sidebar means that a wider screen can have fewer columns.
-import ./design { Design }
+// neighbors, since a tier or the sidebar can leave a wider screen with fewer columns.
+import ./design { Design, Tier }
 import ./layout { Layout, lay_out }
 import ./runs { Run, are_runs_of, runs_of }
 
-pub data Shape { columns: Int, has_sidebar: Bool }
+// No two tiers have the same start, so each begins a new shape.
+pub data Shape { columns: Int, has_sidebar: Bool, tier: Tier }
 
 // The widths from one breakpoint up to the next, which make one tooth of the sawtooth.
 pub type Band = Run<Shape>
@@ -29,12 +30,13 @@ pub fn Survey.at(self, screen: Int) -> Layout {
   @layouts[screen - @design.narrowest]
 }
 
-pub fn shape_of(layout: Layout) -> Shape {
-  Shape { columns: layout.columns, has_sidebar: layout.has_sidebar() }
+pub fn shape_of(design: Design, layout: Layout) -> Shape {
+  tier = design.tier_at(layout.screen)
+  Shape { columns: layout.columns, has_sidebar: layout.has_sidebar(), tier }
 }
 
 pub fn Survey.bands(self) -> List<Band> {
-  claim are_runs_of(result, @design.narrowest, @layouts.map(shape_of))
+  claim are_runs_of(result, @design.narrowest, @layouts.map(it => shape_of(@design, it)))
 
   // No band has the wrong number of columns for any width in it.
   claim every band in result {
@@ -43,7 +45,14 @@ pub fn Survey.bands(self) -> List<Band> {
     }
   }
 
-  runs_of(@design.narrowest, @layouts.map(shape_of))
+  // Each tier that starts inside the range begins a band.
+  claim every tier in @design.tiers {
+    if @design.covers(tier.start) {
+      any band in result { band.from == tier.start }
+    }
+  }
+
+  runs_of(@design.narrowest, @layouts.map(it => shape_of(@design, it)))
 }
 
 // The layout with the widest card. Of several, it's the one on the narrowest screen.

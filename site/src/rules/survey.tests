@@ -1,4 +1,4 @@
-import ./design { Measures }
+import ./design { Measures, Tier }
 
 fn starts(design: Design) -> List<(Int, Int)> {
   Survey(design).bands().map(band => (band.from, band.value.columns))
@@ -17,11 +17,17 @@ test "a column that lasts for one pixel before the sidebar comes is found" {
 }
 
 test "the sidebar begins a band even if it takes no column" {
-  expect starts(Measures { max_columns: 2 }) == [(320, 1), (360, 2), (1024, 2)]
+  expect starts(Measures { tiers: [Tier { max_columns: 2 }] }) == [(320, 1), (360, 2), (1024, 2)]
 }
 
 test "the widest card can be at the sidebar's first pixel" {
-  design = Measures { max_card: 400, narrowest: 600, sidebar_from: 1000, sidebar_width: 625 }
+  design = Measures {
+    tiers: [Tier { max_card: 400 }],
+    narrowest: 600,
+    sidebar_from: 1000,
+    sidebar_width: 625,
+  }
+
   widest = Survey(design).with_widest_card()
   expect (widest.screen, widest.columns, widest.card) == (1000, 1, 327)
 }

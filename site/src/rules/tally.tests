@@ -1,4 +1,4 @@
-import ./design { Measures }
+import ./design { Measures, Tier }
 
 const usual: Design = Measures {}
 
@@ -22,7 +22,7 @@ expect Tally { needed: 30, wasted: 10 }.wasted_share() == 0.25
 expect [200, 600, 840].map(image => visits_to(image, [200, 600, 840], usual, three)) == [3, 2, 0]
 
 test "the most screens and visits, with the largest images, don't overflow" {
-  design: Design = Measures { min_card: 2000, max_card: 2000 }
+  design: Design = Measures { tiers: [Tier { min_card: 2000, max_card: 2000 }] }
   crowd = List.filled(200, Screen { name: "", width: 2560, density: 5000, visits: 100_000_000 })
   expect tally_of([10_000], design, crowd)?.sent() == 2_000_000_000_000_000_000
 }

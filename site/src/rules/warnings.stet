@@ -74,7 +74,7 @@ fn half_empty_rows(survey: Survey) -> List<Warning> {
 fn squeezes(survey: Survey) -> List<Warning> {
   claim are_all_of_kind(result, survey.design, :squeezed)
 
-  runs_where(survey, layout => layout.card < survey.design.min_card)
+  runs_where(survey, layout => layout.card < survey.design.tier_at(layout.screen).min_card)
     .map(run => about(run, :squeezed(least(survey, run, layout => layout.card))))
 }
 
@@ -107,7 +107,7 @@ fn lost_columns(survey: Survey) -> List<Warning> {
 }
 
 fn spare(survey: Survey, layout: Layout) -> Int {
-  layout.left_margin + layout.right_margin - 2 * survey.design.margin
+  layout.left_margin + layout.right_margin - 2 * survey.design.tier_at(layout.screen).margin
 }
 
 fn runs_where(survey: Survey, is_so: pure fn(Layout) -> Bool) -> List<Run<Bool>> {

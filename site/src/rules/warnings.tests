@@ -1,4 +1,4 @@
-import ./design { Design, Measures }
+import ./design { Design, Measures, Tier }
 
 fn found(design: Design) -> List<(Int, Int, Problem)> {
   warnings_for(Survey(design)).map(warning => (warning.from, warning.to, warning.value))
@@ -26,7 +26,7 @@ test "a sidebar can squeeze the cards, and its column may never come back" {
 }
 
 test "pixels that the cards can't share evenly aren't a warning" {
-  design = Measures { narrowest: 500, widest: 700, max_columns: 2 }
+  design = Measures { tiers: [Tier { max_columns: 2 }], narrowest: 500, widest: 700 }
   expect found(design) == [(610, 700, :capped(62))]
 }
 
@@ -43,8 +43,7 @@ test "a sidebar that takes no column isn't a warning" {
 
 test "one squeeze can run across the sidebar, and reports its narrowest card" {
   design = Measures {
-    min_card: 400,
-    max_card: 400,
+    tiers: [Tier { min_card: 400, max_card: 400 }],
     sidebar_from: 380,
     sidebar_width: 100,
     widest: 548,

@@ -10,7 +10,7 @@ pub data Workspace {
   linked: Project? = none,
 }
 
-pub Workspace is Json
+pub Workspace is Json { is_saved = true }
 
 // The project is here, and is someone's work: not the page's example, or just what a link gave.
 spec fn Workspace.keeps(self, project: Project) -> Bool {

@@ -1,6 +1,6 @@
 import random
 import test_tabs { css, open_tab }
-import ../rules/design { Measures, Spacing }
+import ../rules/design { Measures, Spacing, Tier }
 import ../rules/project { Project }
 
 with test_tabs
@@ -83,7 +83,9 @@ fn steps_from(seed: u64) -> List<Step> {
   List.filled_by(14, _ => kinds[generator.below(kinds.size)])
 }
 
-fn address_of(gap: LinkedGap) -> Text { "/#{Project { design: Measures { gap } }.fragment()}" }
+fn address_of(gap: LinkedGap) -> Text {
+  "/#{Project { design: Measures { tiers: [Tier { gap }] } }.fragment()}"
+}
 
 // Each project here is known by its gap, and no two that are made by hand have the same one.
 test "whatever links are opened, each project that was made by hand can be got back" {

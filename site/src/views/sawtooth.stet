@@ -7,7 +7,7 @@ import ./plot { Plot, Stretch }
 import ./traces
 
 live cards = work.survey.layouts.map(layout => layout.card)
-live up = around(min(@cards.min() else 0, work.design.min_card), @cards.max() else 0)
+live up = around(min(@cards.min() else 0, work.design.tiers[0].min_card), @cards.max() else 0)
 
 pub view Sawtooth() {
   <Plot label="Card width by screen width" up={@up} value={cursor.layout.card}>
@@ -18,8 +18,8 @@ pub view Sawtooth() {
       for rows in work.half_empty_rows key rows.from {
         <Stretch from={rows.from} to={rows.to} class="half-empty-mark"></Stretch>
       }
-      <Limit name="max" card={work.design.max_card}/>
-      <Limit name="min" card={work.design.min_card}/>
+      <Limit name="max" card={work.design.tiers[0].max_card}/>
+      <Limit name="min" card={work.design.tiers[0].min_card}/>
       for band in work.bands key band.from { <ColumnCount band={band}/> }
     }
   </Plot>

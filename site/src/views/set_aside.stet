@@ -20,7 +20,7 @@ pub view SetAside() {
 
 fn describe(project: Project) -> Text {
   design = project.design
-  cards = span_text(design.min_card, design.max_card)
+  cards = span_text(design.tiers[0].min_card, design.tiers[0].max_card)
   screens = project.screens.size.with_noun("screen", "screens")
-  "It has cards of {cards} px, a gap of {design.gap} px and {screens}."
+  "It has cards of {cards} px, a gap of {design.tiers[0].gap} px and {screens}."
 }

@@ -2,12 +2,14 @@
 // test/real_images.py checks that Chromium does as this says.
 part of sizes
 
-// The card that the exported style sheet draws. A screen outside the range gets the columns and the
-// sidebar of the nearest one inside it.
+// The card that the exported style sheet draws. A screen outside the range gets the columns, the
+// sidebar and the tier of the nearest one inside it.
 spec fn styled_card(survey: Survey, screen: Int) -> Int {
   design = survey.design
   nearest = lay_out(design, screen.clamp(design.narrowest, design.widest))
-  min(card_limit(survey), (screen - overhead(design, shape_of(nearest))) / nearest.columns)
+  shape = shape_of(design, nearest)
+  most = card_limit(shape.tier, survey.with_widest_card().card)
+  min(most, (screen - overhead(design, shape)) / nearest.columns)
 }
 
 // Inside the range, that's the card that the page shows.
@@ -51,7 +53,8 @@ spec fn fetched(
 
 // The formula shares out the same row as the style sheet does for this layout.
 spec fn shares_row(formula: Formula, design: Design, layout: Layout) -> Bool {
-  formula.columns == layout.columns and formula.overhead == overhead(design, shape_of(layout))
+  formula.columns == layout.columns
+    and formula.overhead == overhead(design, shape_of(design, layout))
 }
 
 // The formula's width is at least the card's, if there's room for a card at all.

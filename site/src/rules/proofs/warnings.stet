@@ -7,9 +7,9 @@ part of warnings
 spec fn has_problem(design: Design, screen: Int, problem: Problem) -> Bool {
   if not design.covers(screen) { return false }
 
-  layout = lay_out(design, screen)
+  (layout, tier) = (lay_out(design, screen), design.tier_at(screen))
   match problem {
-    :squeezed(_) => layout.card < design.min_card
+    :squeezed(_) => layout.card < tier.min_card
     :half_empty(cards, columns) =>
       columns == layout.columns and cards == design.products % columns and 0 < 2 * cards <= columns
     :lost_columns(before, after) => design.has_sidebar
@@ -18,7 +18,7 @@ spec fn has_problem(design: Design, screen: Int, problem: Problem) -> Bool {
       and after == lay_out(design, design.sidebar_from).columns
       and layout.columns < before
     :capped(_) =>
-      layout.card == design.max_card and fits(design, screen, layout.columns, design.max_card + 1)
+      layout.card == tier.max_card and fits(design, screen, layout.columns, tier.max_card + 1)
   }
 }
 

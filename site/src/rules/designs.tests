@@ -1,0 +1,16 @@
+// Designs that several files of tests use.
+import ./design { Design, Measures, Tier, most_tiers }
+
+pub const shop: Design = Measures {
+  tiers: [
+    Tier { start: 200, min_card: 140, max_card: 240, max_columns: 4, gap: 8, margin: 12 },
+    Tier { start: 768, min_card: 200, max_card: 300, max_columns: 4, gap: 16, margin: 24 },
+    Tier { start: 1280, min_card: 220, max_card: 320, max_columns: 7, gap: 24, margin: 40 },
+  ],
+}
+
+pub fn with_tier(measures: Measures, position: Int, change: fn(edit Tier)) -> Measures {
+  var changed = copy measures
+  change(edit changed.tiers[position])
+  changed
+}
