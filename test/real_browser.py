@@ -16,6 +16,18 @@ DESIGNS = [
     "Measures { has_sidebar: false, widest: 1200 }",
     "Measures { tiers: [Tier { margin: 0 }], widest: 1400 }",
     "Measures { tiers: [Tier { margin: 5, gap: 3, min_card: 40, max_columns: 40 }], widest: 1100 }",
+    "shop",
+    # The first and last tiers are unused, and the sidebar appears where the third starts.
+    """Measures {
+      tiers: [
+        Tier { margin: 90 },
+        Tier { start: 300, min_card: 90, max_card: 110, gap: 31, margin: 0, max_columns: 3 },
+        Tier { start: 701, min_card: 200, max_card: 400, gap: 3, margin: 27 },
+        Tier { start: 1101, gap: 70 },
+      ],
+      sidebar_from: 701,
+      widest: 1100,
+    }""".replace("\n", " "),
 ]
 
 # Each has the width that its scroll bar takes, and its own style.

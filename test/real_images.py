@@ -27,6 +27,12 @@ PROJECTS = [
       design: Measures { narrowest: 1024, widest: 1400 },
       screens: [Screen { name: "", width: 1366, density: 2000, visits: 5 }],
     }""".replace("\n", " "),
+    "Project { design: shop, screens: Project {}.screens.filter(it => it.density is (1000 | 2000)) }",
+    # The last tier's maximum is under the widest card in the range.
+    """Project {
+      design: Measures { ..with_tier(shop, 2, it => it.max_card = 230), narrowest: 700, widest: 1400 },
+      screens: [Screen { name: "", width: 1366, density: 2000, visits: 5 }],
+    }""".replace("\n", " "),
 ]
 
 # A density that no project expects. It needs enough pixels, and has no image named for it.

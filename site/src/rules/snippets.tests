@@ -1,5 +1,6 @@
 // The scripts in test/ check what Chromium makes of these.
 import ./design { Measures, Tier }
+import ./designs { shop, with_tier }
 import ./plan { Budget, best_plans, expected_densities, image_for }
 import ./project { Project }
 import ./screens { Screen, need }
@@ -99,6 +100,38 @@ test "a monitor that's wider than the range gets no card that's wider than its i
 
   expect images_of(project) == [164, 198]
   expect styled(Survey(project.design), [2560, 3840]) == [(9, 198), (9, 198)]
+}
+
+test "the style sheet gives each width the gap and margins of the nearest in the range" (
+  design: Design,
+) {
+  css = style_sheet(Survey(design))
+  edges = design.tiers.flat_map(tier => [tier.start - 1, tier.start])
+  for screen in edges + [design.narrowest - 1, design.widest + 1, 7680] {
+    tier = design.tier_at(screen.clamp(design.narrowest, design.widest))
+    expect declared(css, "gap: ", screen) == [Int(tier.gap)]
+    expect declared(css, "margin-inline-start: ", screen) == [0, tier.margin, 2, 1]
+    expect declared(css, "--fit: ", screen) == [100, tier.gap, 0, 1, tier.gap, 1]
+  }
+}
+
+test "past the range, the shop's cards stop at the widest in it, or at their tier's maximum" {
+  tablets = Measures { ..shop, widest: 1200 }
+  expect styled(Survey(tablets), [1920]) == [(4, 271)]
+  expect declared(style_sheet(Survey(tablets)), "gap: ", 1920) == [16]
+
+  // The second tier has a card of 271 px, which the third doesn't allow.
+  expect styled(Survey(with_tier(shop, 2, it => it.max_card = 230)), [7680]) == [(7, 230)]
+}
+
+test "a tier that's unused changes none of the code" (design: Design) {
+  var used = design.tiers[
+    design.position_at(design.narrowest)..=design.position_at(design.widest)
+  ].map(tier => tier)
+  used[0].start = 200
+  trimmed: Design = Measures { ..design, tiers: used }
+  expect style_sheet(Survey(trimmed)) == style_sheet(Survey(design))
+  expect markup_of(Project { design: trimmed }) == markup_of(Project { design })
 }
 
 type Visitor = (u16, Density)
