@@ -1,5 +1,5 @@
 // Designs that several files of tests use.
-import ./design { Design, Measures, Tier, most_tiers }
+import ./design { Design, Measures, Tier }
 
 pub const shop: Design = Measures {
   tiers: [
@@ -13,4 +13,19 @@ pub fn with_tier(measures: Measures, position: Int, change: fn(edit Tier)) -> Me
   var changed = copy measures
   change(edit changed.tiers[position])
   changed
+}
+
+// Each tier climbs through most of the 40 columns again, which makes over 100 breakpoints.
+pub const busiest: Design = Measures {
+  tiers: [
+    Tier { start: 200, min_card: 40, gap: 0, margin: 80, max_columns: 40 },
+    Tier { start: 2041, min_card: 40, gap: 0, margin: 500, max_columns: 40 },
+    Tier { start: 3700, min_card: 100, gap: 0, margin: 500, max_columns: 40 },
+    Tier { start: 6100, min_card: 140, gap: 0, margin: 500, max_columns: 40 },
+  ],
+  products: 499,
+  sidebar_from: 2041,
+  sidebar_width: 1000,
+  narrowest: 200,
+  widest: 7680,
 }

@@ -1,4 +1,5 @@
 import ./design { Measures, Tier }
+import ./designs { shop }
 
 fn starts(design: Design) -> List<(Int, Int)> {
   Survey(design).bands().map(band => (band.from, band.value.columns))
@@ -30,4 +31,17 @@ test "the widest card can be at the sidebar's first pixel" {
 
   widest = Survey(design).with_widest_card()
   expect (widest.screen, widest.columns, widest.card) == (1000, 1, 327)
+}
+
+test "the shop's breakpoints" {
+  expect starts(shop) == [
+    (320, 2), (460, 3), (608, 4), (768, 3), (896, 4), (1024, 3), (1172, 4),
+    (1280, 3), (1316, 4), (1560, 5), (1804, 6), (2048, 7),
+  ]
+}
+
+test "a tier begins a band even if nothing else changes, and even for one pixel" {
+  tiers = [Tier {}, Tier { start: 1600 }, Tier { start: 1601 }, Tier { start: 1660 }]
+  expect starts(Measures { tiers, narrowest: 1500, widest: 1660 })
+    == [(1500, 7), (1600, 7), (1601, 7), (1660, 7)]
 }

@@ -12,9 +12,12 @@
 
 button { white-space: nowrap }
 
-/* On a phone, the number of columns says enough about what changes. */
+small { display: none; white-space: normal }
+
+/* On a phone, the number of columns says enough about what changes, except where a tier starts. */
 @media (width < 40rem) {
   section :global(tr > :nth-child(2)), .last-row i { display: none }
   section :global(:is(th, td)) { padding-inline: 0.3rem; font-size: 0.8rem }
   .last-row span { width: auto }
+  small { display: block; max-width: 7rem }
 }

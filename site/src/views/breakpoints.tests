@@ -1,4 +1,7 @@
 import test_tabs { css, open_tab }
+import ../rules/design { Measures, Tier }
+import ../rules/designs { busiest, shop }
+import ./steps { open_design }
 
 with test_tabs
 
@@ -37,4 +40,39 @@ test "a last row is drawn with its filled and its empty places" {
   expect tab.texts(css(".last-row.half-empty")) == ["3 of 7", "4 of 10"]
   expect tab.count(css(".last-row.half-empty i")) == 17
   expect tab.count(css(".last-row.half-empty .filled")) == 7
+}
+
+test "a tier's row says that it starts, and what else changes there" {
+  tab = open_design(Measures { ..shop, widest: 1300 })
+  expect tab.texts(css("#breakpoints tbody td")).chunks(5).map(row => row[..3].join(" | ")) == [
+    "320–459 px | Narrowest screen | 2",
+    "460–607 px | Gains a column | 3",
+    "608–767 px | Gains a column | 4",
+    "768–895 px | Tier 2 starts, losing 1 column | 3",
+    "896–1023 px | Gains a column | 4",
+    "1024–1171 px | Sidebar takes 1 column | 3",
+    "1172–1279 px | Gains a column | 4",
+    "1280–1300 px | Tier 3 starts, losing 1 column | 3",
+  ]
+}
+
+test "a tier may keep the columns or gain some, and may start with the sidebar, on a phone too" {
+  tiers = [Tier {}, Tier { start: 1000 }, Tier { start: 1024 }, Tier { start: 1030, min_card: 99 }]
+  tab = open_design(Measures { tiers, narrowest: 990, widest: 1040 })
+  changes: List<Text> = [
+    "Tier 2 starts",
+    "Tier 3 starts and sidebar appears, losing 1 column",
+    "Tier 4 starts, gaining 2 columns",
+  ]
+  expect tab.texts(css("#breakpoints tbody td:nth-child(2)"))[1..] == changes
+  expect tab.texts(css("#breakpoints td small")) == []
+
+  tab.resize(390, 800)
+  expect tab.texts(css("#breakpoints td small")) == changes
+}
+
+test "over a hundred breakpoints are all in the table" {
+  tab = open_design(busiest)
+  expect tab.texts(css("#breakpoints h2")) == ["115 breakpoints"]
+  expect tab.count(css("#breakpoints tbody tr")) == 116
 }
