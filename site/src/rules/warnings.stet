@@ -1,16 +1,19 @@
 // What a designer would want to hear about a design, and the widths at which it happens.
 import ./design { Design }
-import ./layout { Layout, columns_only_grow, fits, lay_out, one_pixel_wider }
+import ./layout { Layout, fits, lay_out, one_pixel_wider }
 import ./rows { half_empty_runs, in_last_row, is_half_empty }
 import ./runs { Run, are_in_order, true_runs }
 import ./survey { Survey }
 
 part proofs/warnings
 
+// What takes columns away: the start of a tier, the sidebar's appearing, or both at one width.
+pub type Cause = tier | sidebar | both
+
 pub type Problem =
   | squeezed(narrowest_card: Int)
   | half_empty(cards: Int, columns: Int)
-  | lost_columns(before: Int, after: Int)
+  | lost_columns(before: Int, after: Int, cause: Cause)
   | capped(widest_margin: Int)
 
 pub type Warning = Run<Problem>
@@ -24,8 +27,10 @@ pub fn warnings_for(survey: Survey) -> List<Warning> {
 
   // No problem at any width goes without a warning.
   claim every screen in design.narrowest..=design.widest {
-    every problem: Problem {
-      if has_problem(design, screen, problem) { is_warned_of(result, screen, problem) }
+    every from: Int {
+      every problem: Problem {
+        if has_problem(design, from, screen, problem) { is_warned_of(result, screen, problem) }
+      }
     }
   }
 
@@ -39,15 +44,10 @@ pub fn warnings_for(survey: Survey) -> List<Warning> {
     (before, after) = (lay_out(design, screen).columns, lay_out(design, screen + 1).columns)
     if after < before {
       any warning in result {
-        warning.from == screen + 1 and warning.value == :lost_columns(before, after)
+        warning.from == screen + 1
+          and warning.value is :lost_columns(said_before, said_after, _)
+          and (said_before, said_after) == (before, after)
       }
-    }
-  } by {
-    one_pixel_wider(design, screen)
-    spec before = lay_out(design, screen).columns
-    spec after = lay_out(design, screen + 1).columns
-    prove if after < before {
-      has_problem(design, screen + 1, :lost_columns(before, after))
     }
   }
 
@@ -70,7 +70,7 @@ fn half_empty_rows(survey: Survey) -> List<Warning> {
   runs.map(run => about(run, :half_empty(in_last_row(products, run.value), run.value)))
 }
 
-// The cards are narrower than the design's minimum.
+// The cards are narrower than their tier's minimum.
 fn squeezes(survey: Survey) -> List<Warning> {
   claim are_all_of_kind(result, survey.design, :squeezed)
 
@@ -78,7 +78,7 @@ fn squeezes(survey: Survey) -> List<Warning> {
     .map(run => about(run, :squeezed(least(survey, run, layout => layout.card))))
 }
 
-// The cards would be wider if the design's maximum let them, so the margins grow instead.
+// The cards would be wider if their tier's maximum let them, so the margins grow instead.
 fn caps(survey: Survey) -> List<Warning> {
   claim are_all_of_kind(result, survey.design, :capped)
 
@@ -86,24 +86,41 @@ fn caps(survey: Survey) -> List<Warning> {
     .map(run => about(run, :capped(-least(survey, run, layout => -layout.right_margin))))
 }
 
-// The warning lasts from the sidebar's first pixel until the columns are all back, if they ever
-// are.
+// Each loss has a warning of its own, so two can overlap.
 fn lost_columns(survey: Survey) -> List<Warning> {
   claim are_all_of_kind(result, survey.design, :lost_columns)
-
-  design = survey.design
-  from = design.sidebar_from
-  if not design.has_sidebar or not design.covers(from - 1) or not design.covers(from) { return [] }
-
-  (before, after) = (survey.at(from - 1).columns, survey.at(from).columns)
-  runs = runs_where(survey, layout => layout.screen >= from and layout.columns < before)
-
-  // Columns that have come back aren't lost again, so the only stretch is the one at the sidebar.
-  prove every run in runs { run.from == from and after < before } by {
-    if run.from > from { columns_only_grow(design, run.from - 1, run.from) }
+  claim every screen in survey.design.narrowest + 1..=survey.design.widest {
+    if loses_columns(survey.design, screen) {
+      any warning in result { warning.from == screen }
+    }
   }
 
-  runs.map(run => about(run, :lost_columns(before, after)))
+  var found = List<Warning>()
+  for screen in survey.design.narrowest + 1..=survey.design.widest {
+    if survey.at(screen).columns < survey.at(screen - 1).columns {
+      found.push(loss_at(survey, screen))
+    }
+  }
+
+  found
+}
+
+// The warning lasts until the columns are all back, if they ever are.
+fn loss_at(survey: Survey, from: Int) -> Warning {
+  proved require survey.design.narrowest < from <= survey.design.widest
+    and loses_columns(survey.design, from)
+  claim result.from == from and kind(result.value) == :lost_columns
+  claim is_true(survey.design, result)
+
+  (before, after) = (survey.at(from - 1).columns, survey.at(from).columns)
+  var to = from
+  while to < survey.design.widest and survey.at(to + 1).columns < before { to += 1 }
+  Run { from, to, value: :lost_columns(before, after, cause_at(survey.design, from)) }
+}
+
+fn cause_at(design: Design, screen: Int) -> Cause {
+  if design.position_at(screen) == design.position_at(screen - 1) { return :sidebar }
+  if design.has_sidebar and design.sidebar_from == screen { :both } else { :tier }
 }
 
 fn spare(survey: Survey, layout: Layout) -> Int {

@@ -1,7 +1,7 @@
 // The design's warnings, each of which takes the cursor to where it begins.
 import icons { Icon }
 import ../rules/rows { tidier_counts, tidier_limit }
-import ../rules/warnings { Problem, Warning }
+import ../rules/warnings { Cause, Warning }
 import ../state/cursor
 import ../state/form
 import ../state/work
@@ -39,36 +39,53 @@ view WarningButton(warning: Warning) {
       name={match warning.value {
         :squeezed(_) => icons.shrink
         :half_empty(_, _) => icons.square_dashed
-        :lost_columns(_, _) => icons.panel_left
+        :lost_columns(_, _, :tier) => icons.layers
+        :lost_columns(_, _, _) => icons.panel_left
         :capped(_) => icons.move_horizontal
       }}
     />
-    <b>{title(warning.value)}</b>
+    <b>{title(warning)}</b>
     <span class="widths">"{span_text(warning.from, warning.to)} px"</span>
-    <small>{detail(warning.value)}</small>
+    <small>{detail(warning)}</small>
   </button>
 }
 
-fn title(problem: Problem) -> Text {
-  match problem {
+fn title(warning: Warning) -> Text {
+  match warning.value {
     :squeezed(_) => "Cards under the minimum"
     :half_empty(_, _) => "Half-empty last row"
-    :lost_columns(before, after) => if before - after == 1 {
-      "The sidebar takes a column"
-    } else {
-      "The sidebar takes {before - after} columns"
+    :lost_columns(before, after, cause) => {
+      columns = if before - after == 1 { "a column" } else { "{before - after} columns" }
+      "{who_takes(cause, tier_number(warning))} {columns}"
     }
     :capped(_) => "Cards at the maximum"
   }
 }
 
-fn detail(problem: Problem) -> Text {
-  match problem {
+fn detail(warning: Warning) -> Text {
+  match warning.value {
     :squeezed(card) => "Even one card doesn't fit, so it shrinks as far as {card} px."
     :half_empty(cards, columns) => "The last row has {cards} of its {columns} cards."
-    :lost_columns(before, after) =>
-      "The grid drops from {before} columns to {after} as the sidebar appears."
+    :lost_columns(before, after, cause) => "The grid drops from {before} columns to {after} as {what_happens(cause, tier_number(warning))}."
     :capped(margin) => "The margins take up the slack, and reach {margin} px."
+  }
+}
+
+fn tier_number(warning: Warning) -> Int { work.design.position_at(warning.from) + 1 }
+
+fn who_takes(cause: Cause, tier: Int) -> Text {
+  match cause {
+    :tier => "Tier {tier} takes"
+    :sidebar => "The sidebar takes"
+    :both => "Tier {tier} and the sidebar take"
+  }
+}
+
+fn what_happens(cause: Cause, tier: Int) -> Text {
+  match cause {
+    :tier => "tier {tier} starts"
+    :sidebar => "the sidebar appears"
+    :both => "tier {tier} starts and the sidebar appears"
   }
 }
 

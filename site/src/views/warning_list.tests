@@ -1,4 +1,6 @@
-import test_tabs { css, open_tab }
+import test_tabs { BrowserTab, css, open_tab }
+import ../rules/designs { shop }
+import ./steps { open_design }
 
 with test_tabs
 
@@ -76,4 +78,35 @@ test "the offered limit on columns clears the half-empty rows" {
   expect tab.value("Most columns") == "6"
   expect tab.texts(css("#warnings li b"))
     == ["The sidebar takes a column", "Cards at the maximum", "Cards at the maximum"]
+}
+
+fn warnings(tab: BrowserTab) -> List<Text> {
+  tab.texts(css(warning_parts)).chunks(3).map(parts => parts.join(" | "))
+}
+
+test "each of the shop's drops names its cause" {
+  tab = open_design(shop)
+  expect warnings(tab) == [
+    "Half-empty last row | 2048–2560 px | The last row has 3 of its 7 cards.",
+    "Tier 2 takes a column | 768–895 px | The grid drops from 4 columns to 3 as tier 2 starts.",
+    "The sidebar takes a column | 1024–1171 px | The grid drops from 4 columns to 3 as the sidebar appears.",
+    "Tier 3 takes a column | 1280–1315 px | The grid drops from 4 columns to 3 as tier 3 starts.",
+  ]
+}
+
+test "two drops can overlap, and one can have both causes" {
+  tab = open_design(shop)
+  tab.type("Appears at", "850")
+  expect warnings(tab)[1..] == [
+    "Tier 2 takes a column | 768–1171 px | The grid drops from 4 columns to 3 as tier 2 starts.",
+    "The sidebar takes a column | 850–955 px | The grid drops from 3 columns to 2 as the sidebar appears.",
+    "Tier 3 takes a column | 1280–1315 px | The grid drops from 4 columns to 3 as tier 3 starts.",
+    "Cards at the maximum | 942–955 px | The margins take up the slack, and reach 32 px.",
+  ]
+
+  tab.type("Appears at", "768")
+  expect warnings(tab).filter(warning => warning.contains("768–")) == [
+    "Tier 2 and the sidebar take 2 columns | 768–1171 px | The grid drops from 4 columns to 2 as tier 2 starts and the sidebar appears.",
+  ]
+  expect tab.count(css("#breakpoints button", text: "768–955 px")) == 1
 }

@@ -2,9 +2,10 @@
 // nothing with the code that finds the warnings.
 part of warnings
 
-// Whether the screen has this problem. The figure in `squeezed` or `capped` is about a whole
+// Whether the screen has this problem. Losses of columns can overlap, so `from` says which is
+// meant, by the width at which it happens. The figure in `squeezed` or `capped` is about a whole
 // stretch of screens, so it's left to `has_right_figures`.
-spec fn has_problem(design: Design, screen: Int, problem: Problem) -> Bool {
+spec fn has_problem(design: Design, from: Int, screen: Int, problem: Problem) -> Bool {
   if not design.covers(screen) { return false }
 
   (layout, tier) = (lay_out(design, screen), design.tier_at(screen))
@@ -12,11 +13,10 @@ spec fn has_problem(design: Design, screen: Int, problem: Problem) -> Bool {
     :squeezed(_) => layout.card < tier.min_card
     :half_empty(cards, columns) =>
       columns == layout.columns and cards == design.products % columns and 0 < 2 * cards <= columns
-    :lost_columns(before, after) => design.has_sidebar
-      and design.narrowest < design.sidebar_from <= screen
-      and before == lay_out(design, design.sidebar_from - 1).columns
-      and after == lay_out(design, design.sidebar_from).columns
-      and layout.columns < before
+    :lost_columns(before, after, _) => design.narrowest < from <= screen
+      and before == lay_out(design, from - 1).columns
+      and after == lay_out(design, from).columns
+      and every between in from..=screen { lay_out(design, between).columns < before }
     :capped(_) =>
       layout.card == tier.max_card and fits(design, screen, layout.columns, tier.max_card + 1)
   }
@@ -28,7 +28,9 @@ spec fn has_right_figures(design: Design, warning: Warning) -> Bool {
     :squeezed(card) => (every screen in from..=to { lay_out(design, screen).card >= card })
       and any screen in from..=to { lay_out(design, screen).card == card }
     :half_empty(_, _) => true
-    :lost_columns(before, after) => from == design.sidebar_from and after < before
+    :lost_columns(before, after, cause) => after < before
+      and (cause != :tier) == (design.has_sidebar and design.sidebar_from == from)
+      and (cause != :sidebar) == any tier in design.tiers { tier.start == from }
     :capped(margin) => (every screen in from..=to {
       lay_out(design, screen).right_margin <= margin
     }) and any screen in from..=to { lay_out(design, screen).right_margin == margin }
@@ -37,10 +39,11 @@ spec fn has_right_figures(design: Design, warning: Warning) -> Bool {
 
 // Every width in the warning has its problem, and the widths just outside it don't.
 spec fn is_true(design: Design, warning: Warning) -> Bool {
-  design.narrowest <= warning.from <= warning.to <= design.widest
-    and (every screen in warning.from..=warning.to { has_problem(design, screen, warning.value) })
-    and not has_problem(design, warning.from - 1, warning.value)
-    and not has_problem(design, warning.to + 1, warning.value)
+  (from, to) = (warning.from, warning.to)
+  design.narrowest <= from <= to <= design.widest
+    and (every screen in from..=to { has_problem(design, from, screen, warning.value) })
+    and not has_problem(design, from, from - 1, warning.value)
+    and not has_problem(design, from, to + 1, warning.value)
     and has_right_figures(design, warning)
 }
 
@@ -51,14 +54,21 @@ spec fn kind(problem: Problem) -> Kind {
   match problem {
     :squeezed(_) => :squeezed
     :half_empty(_, _) => :half_empty
-    :lost_columns(_, _) => :lost_columns
+    :lost_columns(_, _, _) => :lost_columns
     :capped(_) => :capped
   }
 }
 
+// Of one kind, only losses of columns can overlap, and no two of those begin together.
 spec fn comes_before(earlier: Warning, later: Warning) -> Bool {
+  last = if kind(earlier.value) == :lost_columns { earlier.from } else { earlier.to }
   Int(kind(earlier.value)) < Int(kind(later.value))
-    or (kind(earlier.value) == kind(later.value) and earlier.to < later.from)
+    or (kind(earlier.value) == kind(later.value) and last < later.from)
+}
+
+spec fn loses_columns(design: Design, screen: Int) -> Bool {
+  design.narrowest < screen <= design.widest
+    and lay_out(design, screen).columns < lay_out(design, screen - 1).columns
 }
 
 spec fn is_warned_of(found: [Warning], screen: Int, problem: Problem) -> Bool {
@@ -68,11 +78,15 @@ spec fn is_warned_of(found: [Warning], screen: Int, problem: Problem) -> Bool {
 // These are the warnings of one kind: all of them, each once, and nothing else.
 spec fn are_all_of_kind(found: [Warning], design: Design, wanted: Kind) -> Bool {
   (every warning in found { kind(warning.value) == wanted and is_true(design, warning) })
-    and are_in_order(found)
+    and (every later in 0..found.size {
+      every earlier in 0..later { comes_before(found[earlier], found[later]) }
+    })
     and every screen in design.narrowest..=design.widest {
-      every problem: Problem {
-        if kind(problem) == wanted and has_problem(design, screen, problem) {
-          any warning in found { warning.has(screen) }
+      every from: Int {
+        every problem: Problem {
+          if kind(problem) == wanted and has_problem(design, from, screen, problem) {
+            any warning in found { warning.has(screen) }
+          }
         }
       }
     }
