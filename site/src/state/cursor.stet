@@ -9,6 +9,7 @@ pub var is_sweeping = false
 // If the range shrinks past the wanted width, the cursor waits at its edge.
 pub live screen = @wanted.clamp(work.design.narrowest, work.design.widest)
 pub live layout = work.survey.at(@screen)
+pub live tier = work.design.position_at(@screen)
 
 pub live previous_breakpoint = work.bands.last_where(band => band.from < @screen)?.from
 pub live next_breakpoint = work.bands.first_where(band => band.from > @screen)?.from

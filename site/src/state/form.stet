@@ -1,12 +1,12 @@
 // The design's fields. The page goes on showing the last design that worked while they're wrong.
 import ../rules/coverage { widened }
 import ../rules/design { Design }
-import ../rules/settings { Entries, Setting }
+import ../rules/settings { Entries, Field }
 import ./store
 import ./work
 
 // The field that's being typed in, and how things stood before its first key.
-data Typing { setting: Setting, text: Text, entries: Entries, design: Design }
+data Typing { field: Field, text: Text, entries: Entries, design: Design }
 
 pub var entries = Entries()
 var typing: Typing? = none
@@ -14,29 +14,29 @@ var typing: Typing? = none
 pub live measures = @entries.applied_to(work.design)
 pub live conflict = @measures.conflict()
 
-pub fn text_in(setting: Setting) -> Text {
-  if @typing is some(typing) and typing.setting == setting { return typing.text }
-  @entries.text(setting, work.design)
+pub fn text_in(field: Field) -> Text {
+  if @typing is some(typing) and typing.field == field { return typing.text }
+  @entries.text(field, work.design)
 }
 
 // Each key starts again from before the first. Otherwise, a refused "1000" would leave the design
 // with the "100" that was typed on the way there.
-pub fn type_in(setting: Setting, text: Str) {
-  start = if @typing is some(typing) and typing.setting == setting {
+pub fn type_in(field: Field, text: Str) {
+  start = if @typing is some(typing) and typing.field == field {
     copy typing
   } else {
-    Typing { setting, text: "", entries: @entries, design: work.design }
+    Typing { field, text: "", entries: @entries, design: work.design }
   }
 
   @entries = start.entries
-  @entries.enter(setting, text)
+  @entries.enter(field, text)
   settle(start.design)
   @typing = Typing { ..start, text }
 }
 
 // A slider or an arrow key calls this for each value that it passes through.
-pub fn slide(setting: Setting, value: Int) {
-  @entries.enter(setting, "{value}")
+pub fn slide(field: Field, value: Int) {
+  @entries.enter(field, "{value}")
   settle(work.design)
 }
 
@@ -46,9 +46,9 @@ pub fn finish() {
   store.end_gesture()
 }
 
-pub fn set(setting: Setting, value: Int) {
+pub fn set(field: Field, value: Int) {
   finish()
-  slide(setting, value)
+  slide(field, value)
   finish()
 }
 

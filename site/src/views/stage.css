@@ -5,6 +5,8 @@
 
 h2 { flex: 1 1 15rem }
 
+#shown-tier { width: 100%; margin: 0; color: var(--muted-foreground); font-size: 0.9rem }
+
 .hint {
   margin-left: auto;
 

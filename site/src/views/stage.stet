@@ -1,6 +1,7 @@
 // The sketch and the sawtooth, with the controls that move along them.
 import icons { Icon }
 import ../state/cursor
+import ../state/editing
 import ../state/work
 import ./sawtooth { Sawtooth }
 import ./sketch { Sketch, Sum }
@@ -13,6 +14,12 @@ pub view Stage() {
       </h2>
       <Transport/>
       <Sum layout={cursor.layout}/>
+      if work.design.tiers.size > 1 {
+        <p id="shown-tier">
+          <b class="badge primary">"Showing tier {cursor.tier + 1}"</b>
+          " You're editing tier {editing.position + 1}."
+        </p>
+      }
     </header>
     <Sketch/>
     <Sawtooth/>

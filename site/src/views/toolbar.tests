@@ -1,7 +1,7 @@
 import json
 import random
 import test_tabs { css, open_tab }
-import ../rules/settings { Setting }
+import ../rules/settings { Field, Setting }
 
 with test_tabs
 
@@ -119,8 +119,8 @@ test "whatever two tabs enter, the fields of each show the saved design, or it s
     for tab in tabs {
       if tab.count(css(".conflict, .field small")) > 0 { continue }
       saved = json.decode<Project>(tab.stored(:local, "project") else "")
-      for field in Setting.all {
-        expect tab.value(field.label) == "{field.value_in(saved.design)}"
+      for field in Setting.all.map(it => Field(it)).filter(it => it.is_in(saved.design)) {
+        expect tab.value(field.setting.label) == "{field.value_in(saved.design)}"
       }
     }
   }

@@ -1,6 +1,7 @@
 // The design's warnings, each of which takes the cursor to where it begins.
 import icons { Icon }
 import ../rules/rows { tidier_counts, tidier_limit }
+import ../rules/settings { Field }
 import ../rules/warnings { Cause, Warning }
 import ../state/cursor
 import ../state/form
@@ -96,11 +97,11 @@ view Remedies() {
   <p class="remedies">
     <span>"No last row is half empty with any one of these:"</span>
     for count in @counts {
-      <button class="small" on.click={form.set(:products, count)}>
+      <button class="small" on.click={form.set(Field(:products), count)}>
         {count.with_noun("product", "products")}
       </button>
     }
-    <button class="small" on.click={form.set(:max_columns, @limit)}>
+    <button class="small" on.click={form.set(Field(:max_columns), @limit)}>
       "At most {@limit.with_noun("column", "columns")}"
     </button>
   </p>

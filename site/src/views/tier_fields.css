@@ -1,0 +1,23 @@
+.tier-fields { display: grid; grid-template-columns: minmax(0, 1fr); gap: 0.5rem }
+.tier-fields .segmented { flex-wrap: nowrap; width: 100%; max-width: 26rem }
+
+.tier {
+  display: grid;
+  flex: 1;
+  gap: 0;
+  min-width: 0;
+  height: auto;
+  padding: 0.25rem 0;
+  line-height: 1.2;
+
+  & small { font-size: 0.7rem; font-weight: 400 }
+  &[aria-pressed="true"] { background: var(--primary); color: var(--primary-foreground) }
+}
+
+hgroup p { margin: 0; font-size: 0.8rem }
+
+.fields {
+  display: grid;
+  grid-template-columns: repeat(auto-fill, minmax(min(14rem, 100%), 1fr));
+  gap: 0.3rem 2rem;
+}
