@@ -152,6 +152,25 @@ pub fn Entries.drop_range(edit self, design: Design) {
   _ = @settle(design)
 }
 
+// A tier has been put in at this position, or taken out from it. Entries follow their own tiers,
+// and then go as they do when the range is set.
+pub fn Entries.add_tier(edit self, position: Int, design: Design) {
+  @renumber(tier => if tier >= position { tier + 1 } else { tier })
+  _ = @settle(design)
+}
+
+pub fn Entries.remove_tier(edit self, position: Int, design: Design) {
+  @typed.retain((field, _) => field.tier != position)
+  @renumber(tier => if tier > position { tier - 1 } else { tier })
+  _ = @settle(design)
+}
+
+fn Entries.renumber(edit self, moved: fn(Int) -> Int) {
+  var typed = Map<Field, Text>()
+  for field, text in @typed { typed[Field(field.setting, tier: moved(field.tier))] = text }
+  @typed = typed
+}
+
 pub fn explain(conflict: Conflict, measures: Measures) -> Text {
   match conflict {
     :out_of_order(position) => {

@@ -67,6 +67,19 @@ pub fn widen_range() {
   store.change(project => project.design = wider)
 }
 
+// So do these two. `next` is the design with a tier added at this position, or removed from it.
+pub fn add_tier(position: Int, next: Design) {
+  finish()
+  @entries.add_tier(position, next)
+  store.change(project => project.design = next)
+}
+
+pub fn remove_tier(position: Int, next: Design) {
+  finish()
+  @entries.remove_tier(position, next)
+  store.change(project => project.design = next)
+}
+
 pub fn discard() { (@entries, @typing) = (Entries(), none) }
 
 fn settle(before: Design) {

@@ -14,6 +14,16 @@
   &[aria-pressed="true"] { background: var(--primary); color: var(--primary-foreground) }
 }
 
+.changes {
+  display: flex;
+  align-items: center;
+  gap: 0.4rem;
+  max-width: 26rem;
+  white-space: nowrap;
+
+  & .ghost { margin-left: auto }
+}
+
 hgroup p { margin: 0; font-size: 0.8rem }
 
 .fields {

@@ -11,9 +11,25 @@ import ./words { span_text }
 const in_order: List<Setting> = [:start, :min_card, :max_card, :max_columns, :gap, :margin]
 
 pub view TierFields(...div) {
-  <div class="tier-fields" ...>
+  // The tabindex keeps the focus here when Remove goes.
+  <div class="tier-fields" tabindex="-1" ...>
     <div class="segmented" role="group" aria-label="Tier to edit">
       for position in 0..work.design.tiers.size { <TierButton position={position}/> }
+    </div>
+    <div class="changes">
+      <button class="small" aria-describedby="new-start" on.click={editing.add_tier()}>
+        "Add a tier"
+      </button>
+      <small id="new-start" class="muted">"at {cursor.screen} px"</small>
+      if editing.position > 0 {
+        <button
+          class="small ghost"
+          aria-label="Remove tier {editing.position + 1}"
+          on.click={editing.remove_tier(editing.position)}
+        >
+          "Remove"
+        </button>
+      }
     </div>
     for field in form.entries.unreadable() key field {
       if field.setting.is_shared or field.tier == editing.position { continue }

@@ -1,5 +1,6 @@
-import test_tabs { BrowserTab, css }
-import ../rules/designs { shop }
+import test_tabs { BrowserTab, css, open_tab }
+import ../rules/design { Measures }
+import ../rules/designs { shop, with_tier }
 import ./steps { choose_tier, enter, go_to, open_design, tier_measures }
 
 with test_tabs
@@ -108,4 +109,140 @@ test "an entry that can't be read stays with its tier, and is mentioned in the o
   choose_tier(tab, 2)
   expect tab.value("Starts at") == "768"
   expect tab.texts(css("aside small.danger")) == ["Starts at: {advice}"]
+}
+
+test "a tier is added at the sketch's width, changes only the breakpoints, and is undone at once" {
+  tab = open_tab("/")
+  warnings = tab.texts(css("#warnings li"))
+  expect not tab.is_visible("Remove tier 1")
+
+  tab.click("Add a tier")
+  expect tab.texts(css("#editing h3")) == ["Editing tier 2, 1600–7680 px"]
+  expect tier_measures(tab) == ["156", "280", "10", "16", "16"]
+  expect outline(tab)
+    == ["4 warnings", "12 breakpoints", "Images at 210, 370, 573, 840 waste 20.6%"]
+  expect tab.texts(css("#warnings li")) == warnings
+  expect tab.texts(css("#breakpoints tbody td")).chunks(5).map(row => row[..3].join(" | "))[8..10]
+    == ["1496–1599 px | Gains a column | 7", "1600–1667 px | Tier 2 starts | 7"]
+
+  tab.click("Add a tier")
+  expect tab.has_text(css(".toasts"), "Tier 2 already starts at 1600 px.")
+  tab.click("Undo")
+  expect outline(tab)[1] == "11 breakpoints" and tab.is_disabled("Undo")
+  expect tab.texts(css("#editing h3")) == ["Editing tier 1, 200–7680 px"]
+}
+
+test "the shop can be entered by hand, and comes back after a reload and from its link" {
+  tab = open_tab("/")
+  for start in [1280, 768] {
+    go_to(tab, start)
+    tab.click("Add a tier")
+  }
+
+  for position, tier in shop.tiers {
+    choose_tier(tab, position + 1)
+    for (label, value) in [
+      ("Minimum card width", Int(tier.min_card)),
+      ("Maximum card width", tier.max_card),
+      ("Most columns", tier.max_columns),
+      ("Gap", tier.gap),
+      ("Side margins", tier.margin),
+    ] {
+      enter(tab, label, "{value}")
+    }
+  }
+
+  expect_shop(tab)
+  tab.reload()
+  expect_shop(tab)
+
+  tab.click("Copy link")
+  (_, fragment) = (tab.copied() else "").cut('#')
+  expect_shop(open_tab("/#{fragment else ""}", browser: "other"))
+}
+
+fn expect_shop(tab: BrowserTab) {
+  expect outline(tab) == shop_outline
+  expect tab.has_text(css("#ceiling"), "That's 301 px, on a screen of 1315 px")
+  for (screen, sum) in [
+    (320, "12 margin + 2 × 144 card + 1 × 8 gap + 12 margin"),
+    (767, "13 margin + 4 × 179 card + 3 × 8 gap + 14 margin"),
+    (768, "24 margin + 3 × 229 card + 2 × 16 gap + 25 margin"),
+    (1279, "25 margin + 260 sidebar + 4 × 226 card + 4 × 16 gap + 26 margin"),
+    (1280, "40 margin + 260 sidebar + 3 × 289 card + 3 × 24 gap + 41 margin"),
+    (2560, "40 margin + 260 sidebar + 7 × 293 card + 7 × 24 gap + 41 margin"),
+  ] {
+    go_to(tab, screen)
+    expect tab.texts(css(".sum")) == ["{sum} = {screen} px"]
+  }
+}
+
+test "a fifth tier is refused" {
+  tab = open_design(shop)
+  tab.click("Add a tier")
+  go_to(tab, 2000)
+  tab.click("Add a tier")
+  expect tab.count(css(".tier")) == 4 and tab.has_text(css(".toasts"), "There are already 4 tiers")
+}
+
+test "a removed tier's widths go to the one before, and one Undo brings it back" {
+  tab = open_design(shop)
+  choose_tier(tab, 2)
+  tab.click("Remove tier 2")
+  expect outline(tab)[1] == "8 breakpoints" and tab.is_focused(css(".tier-fields"))
+  go_to(tab, 1024)
+  expect tab.texts(css(".sum"))
+    == ["12 margin + 260 sidebar + 4 × 177 card + 4 × 8 gap + 12 margin = 1024 px"]
+
+  tab.click("Undo")
+  choose_tier(tab, 2)
+  expect outline(tab) == shop_outline and tier_measures(tab) == ["200", "300", "4", "16", "24"]
+}
+
+test "a tier stays if the one before would have no room in its widths" {
+  tab = open_design(with_tier(Measures { ..shop, sidebar_width: 800 }, 0, it => it.margin = 120))
+  choose_tier(tab, 2)
+  tab.click("Remove tier 2")
+  expect tab.count(css(".tier")) == 3
+    and tab.has_text(
+      css(".toasts"),
+      "Tier 2 can't give its widths to tier 1. On a screen of 1024 px in tier 1, the sidebar and margins leave no room for a card.",
+    )
+}
+
+test "wrong entries follow their tiers as others come and go, and go with their own" {
+  tab = open_design(shop)
+  choose_tier(tab, 3)
+  enter(tab, "Minimum card width", "330")
+  choose_tier(tab, 2)
+  enter(tab, "Gap", "wide")
+  go_to(tab, 500)
+  tab.click("Add a tier")
+  expect tab.has_text(css(".conflict"), "in tier 4, 330 px") and tab.value("Gap") == "8"
+
+  choose_tier(tab, 3)
+  expect tab.value("Gap") == "wide"
+  tab.click("Remove tier 3")
+  expect tab.has_text(css(".conflict"), "in tier 3, 330 px")
+  expect tab.count(css("aside small.danger")) == 0
+}
+
+test "a start that was waiting on a removed tier is dropped, and isn't left in its field" {
+  tab = open_design(shop)
+  choose_tier(tab, 2)
+  enter(tab, "Starts at", "1300")
+  choose_tier(tab, 3)
+  tab.click("Remove tier 3")
+  expect tab.value("Starts at") == "768" and tab.count(css(".conflict")) == 0
+}
+
+test "a tier that's being typed in can be removed by another tab" {
+  first = open_design(shop)
+  second = open_tab("/")
+  choose_tier(first, 3)
+  first.type("Gap", "wide")
+  choose_tier(second, 3)
+  second.click("Remove tier 3")
+  expect first.texts(css("#editing h3")) == ["Editing tier 2, 768–7680 px"]
+  expect first.value("Gap") == "16" and first.count(css("aside small.danger")) == 0
 }
