@@ -108,17 +108,27 @@ pub fn tidier_counts(survey: Survey) -> List<ProductCount> {
   nearest
 }
 
-// The highest limit on columns, up to the design's own, that leaves no last row half empty.
-pub fn tidier_limit(survey: Survey) -> ColumnLimit {
+// The highest limit on a tier's columns, up to its own, that leaves none of its last rows half
+// empty.
+pub fn tidier_limit(survey: Survey, position: Int) -> ColumnLimit {
+  require 0 <= position < survey.design.tiers.size
+
+  spec own = survey.design.tiers[position].max_columns
   claim never panics
-  claim result <= survey.design.tiers[0].max_columns and is_tidy_within(survey, result)
-  claim every higher in result + 1..=survey.design.tiers[0].max_columns {
-    not is_tidy_within(survey, higher)
+  claim result <= own and is_tidy_within(survey, position, result)
+  claim every higher in result + 1..=own { not is_tidy_within(survey, position, higher) }
+
+  // Only a tier that has a half-empty row is lowered.
+  claim (result < own) == any layout in survey.layouts {
+    survey.design.position_at(layout.screen) == position
+      and is_half_empty(survey.design.products, layout.columns)
   }
 
-  runs = column_runs(survey)
-  for limit in reverse 2..=survey.design.tiers[0].max_columns {
-    if not runs.any(run => is_half_empty(survey.design.products, min(run.value, limit))) {
+  layouts = survey.layouts.filter(layout => survey.design.position_at(layout.screen) == position)
+  for limit in reverse 2..=survey.design.tiers[position].max_columns {
+    if not layouts.any(
+      layout => is_half_empty(survey.design.products, min(layout.columns, limit))
+    ) {
       return limit
     }
   }
@@ -137,9 +147,10 @@ spec fn is_tidy(survey: Survey, products: ProductCount) -> Bool {
   every layout in survey.layouts { not is_half_empty(products, layout.columns) }
 }
 
-spec fn is_tidy_within(survey: Survey, limit: ColumnLimit) -> Bool {
+spec fn is_tidy_within(survey: Survey, position: Int, limit: ColumnLimit) -> Bool {
   every layout in survey.layouts {
-    not is_half_empty(survey.design.products, min(layout.columns, limit))
+    survey.design.position_at(layout.screen) != position
+      or not is_half_empty(survey.design.products, min(layout.columns, limit))
   }
 }
 
@@ -153,15 +164,16 @@ pub proof fn offered_count_works(survey: Survey, changed: Design, screen: Screen
   prove lay_out(changed, screen).columns == survey.at(screen).columns
 }
 
-pub proof fn offered_limit_works(survey: Survey, changed: Design, screen: ScreenWidth) {
-  require changed == Measures {
-    ..survey.design,
-    tiers: [Tier { ..survey.design.tiers[0], max_columns: tidier_limit(survey) }],
+pub proof fn offered_limits_work(survey: Survey, changed: Design, screen: ScreenWidth) {
+  require changed == Measures { ..survey.design, tiers: changed.tiers }
+  require changed.tiers.size == survey.design.tiers.size
+  require every i, tier in survey.design.tiers {
+    changed.tiers[i] == Tier { ..tier, max_columns: tidier_limit(survey, i) }
   }
 
   require changed.covers(screen)
   claim not is_half_empty(changed.products, lay_out(changed, screen).columns)
 
   prove lay_out(changed, screen).columns
-    == min(survey.at(screen).columns, changed.tiers[0].max_columns)
+    == min(survey.at(screen).columns, changed.tier_at(screen).max_columns)
 }

@@ -1,4 +1,5 @@
 import ./design { Measures }
+import ./designs { shop }
 
 expect [23, 24, 25].map(products => in_last_row(products, 4)) == [3, 4, 1]
 expect [23, 24, 25].map(products => row_count(products, 4)) == [6, 6, 7]
@@ -36,9 +37,15 @@ test "no count is offered if none would do" {
 }
 
 test "the highest tidy limit on columns is offered" {
-  expect tidier_limit(Survey(Measures {})) == 6
-  expect tidier_limit(Survey(Measures { products: 25 })) == 1
+  expect tidier_limit(Survey(Measures {}), 0) == 6
+  expect tidier_limit(Survey(Measures { products: 25 }), 0) == 1
 
   // Here there are seven columns or more, and six would leave the last row half empty too.
-  expect tidier_limit(Survey(Measures { narrowest: 1500, products: 15 })) == 5
+  expect tidier_limit(Survey(Measures { narrowest: 1500, products: 15 }), 0) == 5
+}
+
+test "each tier has its own tidy limit, and keeps its own if it's tidy or unused" {
+  fifteen = Survey(Measures { ..shop, products: 15 })
+  expect [0, 1, 2].map(position => tidier_limit(fifteen, position)) == [1, 4, 5]
+  expect tidier_limit(Survey(Measures { ..shop, products: 15, widest: 1200 }), 2) == 7
 }

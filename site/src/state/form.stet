@@ -46,9 +46,10 @@ pub fn finish() {
   store.end_gesture()
 }
 
-pub fn set(field: Field, value: Int) {
+// However many fields there are, it's one step for Undo.
+pub fn set(values: [(Field, Int)]) {
   finish()
-  slide(field, value)
+  for (field, value) in values { slide(field, value) }
   finish()
 }
 

@@ -33,4 +33,5 @@ ul {
 }
 
 .remedies, .all-clear { display: flex; flex-wrap: wrap; align-items: center; gap: 0.5rem }
+.remedies button { height: auto; min-height: 1.75rem; white-space: normal }
 .all-clear { color: var(--cards) }

@@ -1,7 +1,7 @@
 // The design's warnings, each of which takes the cursor to where it begins.
 import icons { Icon }
 import ../rules/rows { tidier_counts, tidier_limit }
-import ../rules/settings { Field }
+import ../rules/settings { Field, in_tier }
 import ../rules/warnings { Cause, Warning }
 import ../state/cursor
 import ../state/form
@@ -92,17 +92,39 @@ fn what_happens(cause: Cause, tier: Int) -> Text {
 
 view Remedies() {
   live counts = tidier_counts(work.survey)
-  live limit = tidier_limit(work.survey)
+  live limits = lowered_limits()
 
   <p class="remedies">
     <span>"No last row is half empty with any one of these:"</span>
     for count in @counts {
-      <button class="small" on.click={form.set(Field(:products), count)}>
+      <button class="small" on.click={form.set([(Field(:products), count)])}>
         {count.with_noun("product", "products")}
       </button>
     }
-    <button class="small" on.click={form.set(Field(:max_columns), @limit)}>
-      "At most {@limit.with_noun("column", "columns")}"
-    </button>
+    <button class="small" on.click={form.set(@limits)}>{limits_text(@limits)}</button>
   </p>
+}
+
+fn lowered_limits() -> List<(Field, Int)> {
+  var lowered = List<(Field, Int)>()
+  for position, tier in work.design.tiers {
+    limit = tidier_limit(work.survey, position)
+    if limit < tier.max_columns { lowered.push((Field(:max_columns, tier: position), limit)) }
+  }
+
+  lowered
+}
+
+fn limits_text(limits: [(Field, Int)]) -> Text {
+  var text = "At most"
+  for i, (field, limit) in limits {
+    if i > 0 {
+      text.add(if i == limits.size - 1 { " and" } else { "," })
+    }
+
+    columns = if i == 0 { limit.with_noun("column", "columns") } else { "{limit}" }
+    text.add(" {columns}{in_tier(work.design, field.tier)}")
+  }
+
+  text
 }

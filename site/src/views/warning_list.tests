@@ -1,6 +1,6 @@
 import test_tabs { BrowserTab, css, open_tab }
 import ../rules/designs { shop }
-import ./steps { open_design }
+import ./steps { choose_tier, enter, open_design }
 
 with test_tabs
 
@@ -109,4 +109,31 @@ test "two drops can overlap, and one can have both causes" {
     "Tier 2 and the sidebar take 2 columns | 768–1171 px | The grid drops from 4 columns to 2 as tier 2 starts and the sidebar appears.",
   ]
   expect tab.count(css("#breakpoints button", text: "768–955 px")) == 1
+}
+
+fn column_limits(tab: BrowserTab) -> List<Text> {
+  [1, 2, 3].map(number => {
+    choose_tier(tab, number)
+    tab.value("Most columns")
+  })
+}
+
+test "the offered limits lower only the tiers with a half-empty row, in one step for Undo" {
+  tab = open_design(shop)
+  expect tab.texts(css(".remedies button")).last() == "At most 6 columns in tier 3"
+
+  enter(tab, "Products", "15")
+  offer = "At most 1 column in tier 1 and 5 in tier 3"
+  expect tab.texts(css(".remedies button")) == ["48 products", offer]
+
+  tab.click(offer)
+  expect column_limits(tab) == ["1", "4", "5"]
+  expect not warnings(tab).any(it => it.starts_with("Half-empty"))
+
+  tab.click("Undo")
+  expect column_limits(tab) == ["4", "4", "7"] and tab.value("Products") == "15"
+
+  enter(tab, "Products", "13")
+  expect tab.texts(css(".remedies button")).last()
+    == "At most 1 column in tier 1, 1 in tier 2 and 1 in tier 3"
 }
