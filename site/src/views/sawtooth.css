@@ -16,11 +16,38 @@
 
 .limit {
   position: absolute;
-  inset-inline: 0;
+  min-width: 2px;
   border-top: 1px dashed var(--spacing-ink);
 
-  & span { position: absolute; bottom: 0; left: 0.25rem }
+  & small {
+    position: absolute;
+    bottom: 0;
+    left: 0.25rem;
+    text-shadow: 0 0 3px var(--panel), 0 0 3px var(--panel), 0 0 3px var(--panel);
+    font-size: inherit;
+  }
+
+  &.over { border-color: transparent }
+  &.over small { top: 0 }
+  &.over.min small { top: 1rem }
 }
+
+.tier-mark {
+  position: absolute;
+  top: -1rem;
+  bottom: 0;
+
+  &.starts { border-left: 1px solid var(--spacing-ink) }
+  &.current { color: var(--foreground) }
+  & b { display: block; padding-left: 0.25rem; line-height: 1; font-weight: 600 }
+}
+
+/* In a narrow tier, the words go first and then the figures, so that they don't run into the next. */
+.limit, .tier-mark { container-type: inline-size; white-space: nowrap }
+
+@container (width < 3.25rem) { .word { display: none } }
+@container (width < 1.5rem) { .limit small { display: none } }
+@container (width < 0.6rem) { .tier-mark b { display: none } }
 
 .count {
   position: absolute;

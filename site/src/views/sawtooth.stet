@@ -1,13 +1,22 @@
 // Card width against screen width. Each band is a tooth.
 import ../rules/survey { Band }
+import ../rules/tiers { widths_in_use }
 import ../state/cursor
 import ../state/work
 import ./axis { Axis, around }
 import ./plot { Plot, Stretch }
 import ./traces
 
-live cards = work.survey.layouts.map(layout => layout.card)
-live up = around(min(@cards.min() else 0, work.design.tiers[0].min_card), @cards.max() else 0)
+live up = card_axis()
+
+// The axis holds every card, and the limits of the tiers in use. A limit that's far above the cards
+// is left off, since it would flatten the teeth.
+fn card_axis() -> Axis {
+  widest = work.survey.with_widest_card().card
+  limits = work.bands.flat_map(band => [Int(band.value.tier.min_card), band.value.tier.max_card])
+  heights = work.survey.layouts.map(it => it.card) + limits.filter(limit => 4 * limit <= 5 * widest)
+  around(heights.min() else 0, heights.max() else 0)
+}
 
 pub view Sawtooth() {
   <Plot label="Card width by screen width" up={@up} value={cursor.layout.card}>
@@ -18,8 +27,7 @@ pub view Sawtooth() {
       for rows in work.half_empty_rows key rows.from {
         <Stretch from={rows.from} to={rows.to} class="half-empty-mark"></Stretch>
       }
-      <Limit name="max" card={work.design.tiers[0].max_card}/>
-      <Limit name="min" card={work.design.tiers[0].min_card}/>
+      for position in 0..work.design.tiers.size { <TierMarks position={position}/> }
       for band in work.bands key band.from { <ColumnCount band={band}/> }
     }
   </Plot>
@@ -38,10 +46,42 @@ view Tooth(band: Band) {
   </g>
 }
 
-view Limit(name: Str, card: Int) {
-  if @up.has(card) {
-    <span class="limit" style.bottom="{@up.percent(card)}%"><span>"{name} {card}"</span></span>
+view TierMarks(position: Int) {
+  tier = work.design.tiers[position]
+  (_, to) = widths_in_use(work.design, position) else return
+  from = max(Int(tier.start), plot.across.low)
+
+  if work.design.tiers.size > 1 {
+    <Stretch
+      from={from}
+      to={to}
+      class="tier-mark"
+      class.starts={from == tier.start}
+      class.current={position == cursor.tier}
+    >
+      <b><span class="word">"Tier "</span>"{position + 1}"</b>
+    </Stretch>
   }
+  <Limit name="max" card={tier.max_card} from={from} to={to}/>
+  <Limit name="min" card={tier.min_card} from={from} to={to}/>
+}
+
+// A limit that's over the top of the chart is named there, with no line.
+view Limit(name: Literal, card: Int, from: Int, to: Int) {
+  live is_over = card > @up.high
+
+  <Stretch
+    from={from}
+    to={to}
+    class="limit {name}"
+    class.over={@is_over}
+    style.bottom="{@up.percent(min(card, @up.high))}%"
+  >
+    <small>
+      <span class="word">"{name} "</span>"{card}"
+      if @is_over { " ↑" }
+    </small>
+  </Stretch>
 }
 
 view ColumnCount(band: Band) {

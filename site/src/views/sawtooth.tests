@@ -1,4 +1,7 @@
 import test_tabs { css, open_blank_tab, open_tab }
+import ../rules/design { Measures }
+import ../rules/designs { shop, with_tier }
+import ./steps { open_design }
 
 with test_tabs
 
@@ -96,4 +99,31 @@ test "the teeth, the limits and the cursor's dot are all at the heights that the
 
   expect tab.texts(css(".stage .level:nth-child(3)")) == ["200"]
   expect heights.map(height => height.round()) == [200.0, 280.0, 156.0, 280.0, 170.0]
+}
+
+test "each tier's start is marked, and its limits are drawn over its own widths" {
+  tab = open_design(shop)
+  expect tab.texts(css(".tier-mark.starts")) == ["Tier 1", "Tier 2", "Tier 3"]
+  expect tab.texts(css(".limit"))
+    == ["max 240", "min 140", "max 300", "min 200", "max 320", "min 220"]
+
+  frame = tab.bounding_box(chart)
+  for part in [".tier-mark", ".limit.max", ".limit.min"] {
+    expect tab.bounding_boxes(css(part))
+        .flat_map(box => [box.x, box.x + box.width])
+        .map(x => ((x - frame.x) / frame.width * 2560.0).round())
+      == [200.0, 767.0, 768.0, 1279.0, 1280.0, 2560.0]
+  }
+
+  // The axis goes from 122 to 338.
+  expect tab.bounding_boxes(css(".limit"))
+      .map(box => (338.0 - (box.y + box.height - frame.y) / (frame.height - 1.0) * 216.0).round())
+    == [240.0, 140.0, 300.0, 200.0, 320.0, 220.0]
+}
+
+test "an unused tier isn't drawn, and a limit that's far above the cards is only named" {
+  tab = open_design(with_tier(Measures { ..shop, narrowest: 800 }, 2, it => it.max_card = 2000))
+  expect tab.texts(css(".tier-mark")) == ["Tier 2", "Tier 3"]
+  expect tab.texts(css(".limit")) == ["max 300", "min 200", "max 2000 ↑", "min 220"]
+  expect tab.texts(css(".stage .level")) == ["200", "225", "250", "275", "300"]
 }

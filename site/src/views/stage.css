@@ -7,6 +7,9 @@ h2 { flex: 1 1 15rem }
 
 #shown-tier { width: 100%; margin: 0; color: var(--muted-foreground); font-size: 0.9rem }
 
+/* The tiers' names stand above the chart. */
+.stage:has(#shown-tier) > :global(.plot) { margin-top: 0.75rem }
+
 .hint {
   margin-left: auto;
 

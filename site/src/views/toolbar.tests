@@ -87,7 +87,7 @@ test "an entry that was held back doesn't outlast its warning when another tab m
   first.press("tab")
   second.type("Maximum card width", "400")
 
-  expect first.count(css(".conflict")) == 0 and first.texts(css(".limit")) == ["min 156"]
+  expect first.count(css(".conflict")) == 0 and first.texts(css(".limit")) == ["max 400", "min 156"]
   expect first.value("Minimum card width") == "156"
 }
 
