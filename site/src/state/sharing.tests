@@ -1,6 +1,7 @@
 import random
 import test_tabs { css, open_tab }
 import ../rules/design { Measures, Spacing, Tier }
+import ../rules/designs { shop }
 import ../rules/project { Project }
 
 with test_tabs
@@ -68,6 +69,21 @@ test "bringing a project back sets aside the changes to a link's, and Undo takes
   tab.click("Start over")
   tab.click("Bring it back")
   expect tab.value("Gap") == "6" and not tab.is_visible("Bring it back")
+}
+
+test "a project with tiers is set aside with them all" {
+  tab = open_tab("/#{Project { design: shop }.fragment()}")
+  tab.type("Gap", "6")
+  tab.visit(copied_address())
+  expect tab.count(css(".tier")) == 1
+  expect tab.has_text(
+    css(".set-aside"),
+    "It has 3 tiers, cards of 140–320 px, gaps of 6–24 px and 14 screens.",
+  )
+
+  tab.reload()
+  tab.click("Bring it back")
+  expect tab.count(css(".tier")) == 3 and tab.value("Gap") == "6"
 }
 
 type LinkedGap = Spacing where it <= 1

@@ -19,8 +19,18 @@ pub view SetAside() {
 }
 
 fn describe(project: Project) -> Text {
-  design = project.design
-  cards = span_text(design.tiers[0].min_card, design.tiers[0].max_card)
+  tiers = project.design.tiers
+  cards = spread(tiers.flat_map(tier => [Int(tier.min_card), tier.max_card]))
+  gaps = spread(tiers.map(tier => Int(tier.gap)))
   screens = project.screens.size.with_noun("screen", "screens")
-  "It has cards of {cards} px, a gap of {design.tiers[0].gap} px and {screens}."
+  if tiers.size == 1 {
+    return "It has cards of {cards} px, a gap of {gaps} px and {screens}."
+  }
+
+  "It has {tiers.size} tiers, cards of {cards} px, gaps of {gaps} px and {screens}."
+}
+
+fn spread(lengths: [Int]) -> Text {
+  sorted = lengths.sorted()
+  span_text(sorted[0], sorted[sorted.size - 1])
 }

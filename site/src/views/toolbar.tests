@@ -66,6 +66,17 @@ test "two tabs share the project, and neither can undo the other's work" {
   expect (second.value("Gap"), second.value("Products")) == ("8", "30")
 }
 
+test "a project that was saved before there were tiers opens with one, and can be given more" {
+  tab = open_tab("/")
+  tab.store(:local, "project", `{"design": {"gap": 0, "widest": 1700}, "budget": 2}`)
+  tab.reload()
+  expect tab.count(css(".tier")) == 1 and tab.texts(css("#readout")) == ["8 columns of 163 px"]
+
+  tab.click("Add a tier")
+  tab.reload()
+  expect tab.count(css(".tier")) == 2 and (tab.value("Gap"), tab.value("Widest")) == ("0", "1700")
+}
+
 test "a saved design that can't be laid out is ignored" {
   tab = open_tab("/")
   tab.store(:local, "project", `{"design": {"margin": 400}}`)
