@@ -124,6 +124,10 @@ pub fn tidier_limit(survey: Survey, position: Int) -> ColumnLimit {
       and is_half_empty(survey.design.products, layout.columns)
   }
 
+  prove every layout in survey.layouts {
+    survey.design.position_at(layout.screen) != position or layout.columns <= own
+  }
+
   layouts = survey.layouts.filter(layout => survey.design.position_at(layout.screen) == position)
   for limit in reverse 2..=survey.design.tiers[position].max_columns {
     if not layouts.any(

@@ -52,7 +52,15 @@ pub fn Survey.bands(self) -> List<Band> {
     }
   }
 
-  runs_of(@design.narrowest, @layouts.map(it => shape_of(@design, it)))
+  shapes = @layouts.map(it => shape_of(@design, it))
+  prove every tier in @design.tiers {
+    if @design.narrowest < tier.start <= @design.widest {
+      shapes[tier.start - @design.narrowest].tier.start == tier.start
+        and shapes[tier.start - @design.narrowest - 1].tier.start < tier.start
+    }
+  }
+
+  runs_of(@design.narrowest, shapes)
 }
 
 // The layout with the widest card. Of several, it's the one on the narrowest screen.

@@ -97,8 +97,43 @@ fn lost_columns(survey: Survey) -> List<Warning> {
 
   var found = List<Warning>()
   for screen in survey.design.narrowest + 1..=survey.design.widest {
+    invariant every warning in found {
+      warning.from < screen
+        and kind(warning.value) == :lost_columns
+        and is_true(survey.design, warning)
+    }
+
+    invariant every later in 0..found.size {
+      every earlier in 0..later { found[earlier].from < found[later].from }
+    }
+
+    invariant every earlier in survey.design.narrowest + 1..screen {
+      if loses_columns(survey.design, earlier) {
+        any warning in found { warning.from == earlier }
+      }
+    }
+
     if survey.at(screen).columns < survey.at(screen - 1).columns {
       found.push(loss_at(survey, screen))
+    }
+  }
+
+  prove every screen in survey.design.narrowest..=survey.design.widest {
+    every from: Int {
+      every problem: Problem {
+        if kind(problem) == :lost_columns and has_problem(survey.design, from, screen, problem) {
+          any warning in found { warning.has(screen) }
+        }
+      }
+    }
+  } by {
+    if kind(problem) == :lost_columns and has_problem(survey.design, from, screen, problem) {
+      prove loses_columns(survey.design, from)
+      prove every warning in found {
+        if warning.from == from { warning.has(screen) }
+      } by {
+        if warning.from == from { loss_is_covered(survey.design, warning, screen, problem) }
+      }
     }
   }
 
