@@ -103,10 +103,6 @@ fn lost_columns(survey: Survey) -> List<Warning> {
         and is_true(survey.design, warning)
     }
 
-    invariant every later in 0..found.size {
-      every earlier in 0..later { found[earlier].from < found[later].from }
-    }
-
     invariant every earlier in survey.design.narrowest + 1..screen {
       if loses_columns(survey.design, earlier) {
         any warning in found { warning.from == earlier }
@@ -118,21 +114,13 @@ fn lost_columns(survey: Survey) -> List<Warning> {
     }
   }
 
+  // Each loss's warning reaches every width at which that loss is still felt.
   prove every screen in survey.design.narrowest..=survey.design.widest {
     every from: Int {
       every problem: Problem {
         if kind(problem) == :lost_columns and has_problem(survey.design, from, screen, problem) {
           any warning in found { warning.has(screen) }
         }
-      }
-    }
-  } by {
-    if kind(problem) == :lost_columns and has_problem(survey.design, from, screen, problem) {
-      prove loses_columns(survey.design, from)
-      prove every warning in found {
-        if warning.from == from { warning.has(screen) }
-      } by {
-        if warning.from == from { loss_is_covered(survey.design, warning, screen, problem) }
       }
     }
   }

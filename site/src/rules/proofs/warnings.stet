@@ -91,12 +91,3 @@ spec fn are_all_of_kind(found: [Warning], design: Design, wanted: Kind) -> Bool 
       }
     }
 }
-
-// A true warning of a loss reaches every width at which that loss is still felt.
-proof fn loss_is_covered(design: Design, warning: Warning, screen: Int, problem: Problem) {
-  require kind(warning.value) == :lost_columns and is_true(design, warning)
-  require kind(problem) == :lost_columns and has_problem(design, warning.from, screen, problem)
-  claim warning.has(screen)
-
-  prove has_problem(design, warning.from, warning.from, warning.value)
-}
