@@ -1,4 +1,6 @@
 import test_tabs { css, open_tab }
+import ./rules/designs { busiest, shop }
+import ./views/steps { choose_tier, open_design }
 
 with test_tabs
 
@@ -24,6 +26,17 @@ test "the page fits a small phone, with the most columns and images" {
   expect not tab.overflows_horizontally(css("html"))
 }
 
+test "it fits one with the most tiers too, and says which is shown and which is being edited" {
+  tab = open_design(busiest)
+  tab.resize(320, 640)
+  choose_tier(tab, 4)
+  tab.press_in("Card width by screen width", "home")
+  expect not tab.overflows_horizontally(css("html"))
+  expect tab.texts(css("#shown-tier")) == ["Showing tier 1 You're editing tier 4."]
+  expect tab.texts(css("#editing > *"))
+    == ["Editing tier 4, 6100–7680 px", "The sketch shows tier 1."]
+}
+
 test "the sketch stays put while the cursor moves" {
   tab = open_tab("/")
   for width in [360, 700, 1100, 1440] {
@@ -38,4 +51,9 @@ test "the sketch stays put while the cursor moves" {
 test "no clicks or keys make it panic" {
   set_time_limit(120s)
   open_tab("/").run_random_steps(150)
+}
+
+test "nor do they in a design with tiers" {
+  set_time_limit(120s)
+  open_design(shop).run_random_steps(150)
 }

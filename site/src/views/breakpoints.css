@@ -12,7 +12,7 @@
 
 button { white-space: nowrap }
 
-small { display: none; white-space: normal }
+small { display: none; font-size: 0.75rem; white-space: normal }
 
 /* On a phone, the number of columns says enough about what changes, except where a tier starts. */
 @media (width < 40rem) {

@@ -45,6 +45,7 @@
 /* In a narrow tier, the words go first and then the figures, so that they don't run into the next. */
 .limit, .tier-mark { container-type: inline-size; white-space: nowrap }
 
+@container (width < 4.5rem) { .over .word { display: none } }
 @container (width < 3.25rem) { .word { display: none } }
 @container (width < 1.5rem) { .limit small { display: none } }
 @container (width < 0.6rem) { .tier-mark b { display: none } }

@@ -1,10 +1,11 @@
 .tier-fields { display: grid; grid-template-columns: minmax(0, 1fr); gap: 0.5rem }
-.tier-fields .segmented { flex-wrap: nowrap; width: 100%; max-width: 26rem }
+.tier-fields .segmented { flex-wrap: nowrap; width: fit-content }
 
 .tier {
   display: grid;
-  flex: 1;
+  flex: 0 1 auto;
   gap: 0;
+  width: 5.5rem;
   min-width: 0;
   height: auto;
   padding: 0.25rem 0;
@@ -18,7 +19,7 @@
   display: flex;
   align-items: center;
   gap: 0.4rem;
-  max-width: 26rem;
+  max-width: 22rem;
   white-space: nowrap;
 
   & .ghost { margin-left: auto }

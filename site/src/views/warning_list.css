@@ -33,5 +33,5 @@ ul {
 }
 
 .remedies, .all-clear { display: flex; flex-wrap: wrap; align-items: center; gap: 0.5rem }
-.remedies button { height: auto; min-height: 1.75rem; white-space: normal }
+.remedies button { max-width: 100%; height: auto; min-height: 28px; white-space: normal }
 .all-clear { color: var(--cards) }

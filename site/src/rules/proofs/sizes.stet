@@ -18,6 +18,14 @@ pub proof fn style_sheet_draws_planned_card(survey: Survey, screen: Int) {
   claim styled_card(survey, screen) == lay_out(survey.design, screen).card
 }
 
+// On any screen, it's no wider than the nearest tier in use allows, or than some card in the range.
+pub proof fn style_sheet_keeps_to_limits(survey: Survey, screen: ScreenWidth) {
+  spec design = survey.design
+  spec card = styled_card(survey, screen)
+  claim card <= design.tier_at(Int(screen).clamp(design.narrowest, design.widest)).max_card
+  claim any layout in survey.layouts { card <= layout.card }
+}
+
 // The sizes are written from the widest screen down, and the first whose `min-width` is met wins.
 // The narrowest has no `min-width`.
 spec fn in_force(sizes: [Run<Formula>], screen: Int) -> Formula? {
