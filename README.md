@@ -54,6 +54,8 @@ card width, most columns, gap and side margins. Products, the sidebar and the ra
   already. Moving the sketch doesn't change which tier you're editing.
 - If there are several tiers, a wrong entry's message names its tier, and shows from any of them.
 - A tier's start is a breakpoint, even if the columns stay the same.
+- The sawtooth draws each tier's minimum and maximum over its own widths. One that's far above every
+  card is named at the top, with an arrow. A tier that's too narrow on the chart has no labels.
 - Every loss of columns has its own warning, which lasts until there are at least as many as just
   before it, or the range ends. So two can overlap. Its cause is whatever changes at that pixel. If
   a tier starts just where the sidebar appears, it names both, even if one alone would take as many.
@@ -62,6 +64,7 @@ card width, most columns, gap and side margins. Products, the sidebar and the ra
 - The suggested numbers of products suit every tier. The button that limits columns lowers only the
   tiers that have a half-empty row, each to the highest limit that clears it, in one step for Undo.
 - Tiers are saved, and travel in links. A project or a link from before there were tiers has one.
+  A copy of the page from before then can't read the new ones.
 
 ## The screens that the code is for
 
@@ -116,19 +119,33 @@ These are proved for every design and every list of screens, in site/src/rules. 
 values that the page works out, and stops before they're drawn or written as text.
 
 - **The widths add up.** Margins, sidebar, cards and gaps add up to the screen width, in whole
-  pixels. The columns are as many as fit, and the cards as wide as fit, within the design's limits.
+  pixels. The columns are as many as fit, and the cards as wide as fit, within their tier's limits.
   (layout.stet)
+- **A tier's measures never affect another tier's layouts.** A width's tier is the last that has
+  started. Any design with the same sidebar and those measures there gives it the same layout.
+  (design.stet, layout.stet)
+- **A design is refused just for** starts out of order, a minimum over its maximum, a range that
+  doesn't run upward, or no room at a width in it. The tier that's picked out is at fault, and the
+  width is the first with no room. (design.stet)
+- **Adding a tier changes no width's measures,** and is only refused if one starts there or there
+  are four. Removing one gives its widths to the one before and changes no others, and only a lack
+  of room can be wrong afterward. A tier is unused just when the range has none of its widths.
+  Putting these changes in the project is only tested. (tiers.stet)
 - **Every width is checked.** Each width in the range is laid out. The bands between breakpoints
-  cover them all, and each has the right number of columns for every width in it. Columns are only
-  ever lost where the sidebar appears. (survey.stet, layout.stet)
+  cover them all, and each has the right number of columns for every width in it. Each tier that
+  starts in the range begins a band. Columns are only ever lost there, or where the sidebar appears.
+  (survey.stet, layout.stet)
 - **The warnings are true, and none is missing or repeated.** That holds for squeezed cards,
   half-empty rows, lost columns and capped cards. Each warning covers just the widths that have its
-  problem, and its figures are right. One about lost columns begins at the loss, and lasts until
-  they're all back or the range ends. (warnings.stet, with the meanings in proofs/warnings.stet)
+  problem, and its figures are right. Every loss of columns has its own, which begins at the loss,
+  and lasts until they're all back or the range ends. Its cause includes a tier just if one starts
+  there, and the sidebar just if it appears there.
+  (warnings.stet, with the meanings in proofs/warnings.stet)
 - **The remedies work, and are the nearest.** Once one is taken, no last row is half empty at any
   width. The numbers of products are the nearest below and above the design's that would do, and one
-  is only missing if there's none on that side from 1 to 500. The limit on columns is the highest
-  that would do, up to the design's own. (rows.stet)
+  is only missing if there's none on that side from 1 to 500. Each tier's limit on columns is the
+  highest that would do, up to its own, and is only lower if that tier has a half-empty row.
+  (rows.stet)
 - **No card gets an image smaller than it needs,** at any width in the range, and at any density up
   to the highest that's expected. (plan.stet)
 - **A visitor gets such an image from the exported `sizes`,** on any screen from 200 to 7680 px,
@@ -136,6 +153,8 @@ values that the page works out, and stops before they're drawn or written as tex
   page names. This assumes a screen of whole pixels, and a browser that takes the smallest image
   that `sizes` calls for. A real one may reuse a larger image that it has, or take a smaller one to
   save data. (sizes.stet, with that browser and the style sheet's cards in proofs/sizes.stet)
+- **The exported cards are never wider** than the widest in the range, or than the maximum of the
+  nearest tier in use, on any screen. (proofs/sizes.stet)
 - **The image widths are the best there are.** No set of as many widths or fewer that keeps every
   card sharp wastes fewer pixels on the expected screens. The counts of wasted pixels, and of the
   visits that get each image, are right. (chooser.stet, plan.stet, tally.stet)
@@ -160,15 +179,17 @@ don't overflow is checked at run time, and tested at the limits.
   the range.
 - Reading what's typed or pasted, and rounding a density up. report.tests reads generated lines
   back, however they're quoted and spaced.
-- Saving, Undo and the text of a link.
+- Saving, Undo and the text of a link, including those from before there were tiers.
+- Which tier a field edits, and where unfinished entries go when a tier is added or removed.
 - That no image is added for nothing. The proof would allow a spare one, within the budget.
 - The text of the exported CSS and HTML. snippets.tests reads it back for generated designs and
-  screens, and works out each width's columns, card and image.
+  screens, and works out each width's columns, card, gap, margins and image. It also checks that
+  dropping the unused tiers changes none of the text.
 - What Chromium makes of that text. No other browser is tried.
-  - test/real_browser.py lays it out at every width of seven designs, with no scroll bar, with one
+  - test/real_browser.py lays it out at every width of nine designs, with no scroll bar, with one
     of 15 px and from right to left, and compares it with the page's own answers. It also tries
     one design with a scroll bar that's forced.
-  - test/real_images.py checks the image that's chosen at every width of three projects, and at
+  - test/real_images.py checks the image that's chosen at every width of five projects, and at
     some outside their ranges, at each expected density and at one other. It also opens each
     expected screen with the style sheet arriving late, and checks that only the named image is
     fetched.
@@ -181,8 +202,10 @@ In site/src, rules/ has the plain functions and their proofs, state/ has the var
 the markup, each with its own styles.
 
 It uses Stet's look, icons, data tables, code view, undo, dialog, tabs, toasts, tooltips and
-shortcuts. It leaves three parts that might have fitted:
+shortcuts. It leaves these parts where they might have fitted:
 
+- widgets/tabs doesn't report a press on the tab that's selected, which has to bring the sketch back
+  into the tier that's being edited. So the tiers are the look's segmented buttons.
 - widgets/range_slider can't hold a minimum that's over its maximum, which the form allows for a
   while, so that the two can be changed in either order.
 - extra/panes' divider reports pixels moved. The sketch's edge has to land on a value of the chart's
