@@ -7,6 +7,13 @@ no server. It's written in Stet, whose pages are experimental, and has only been
     stet run --watch    # serves it at http://127.0.0.1:8080
     stet release        # writes the site to site/dist, to be served at the top of a host
 
+## An open question
+
+What should "Use my widths" do if even the widest of yours is too narrow for some card? Its ticket
+doesn't list that among the reasons to fall back, but SPEC.md says that no card is assigned an image
+smaller than it needs. The page keeps to SPEC.md: it says how wide an image is needed, and uses the
+chosen widths.
+
 ## Using it
 
 1. Enter the card widths, the gap, the margins and the sidebar. Add tiers to give phones, tablets
@@ -15,8 +22,8 @@ no server. It's written in Stet, whose pages are experimental, and has only been
    move by a pixel, or by ten with Shift, and Page Up and Page Down move by a breakpoint.
 3. Read the warnings. A half-empty last row comes with changes that would clear it.
 4. Say which screens you expect, by editing an example or pasting a report, and choose how many
-   image widths to export. The examples' numbers of visits are made up, and each lists only the
-   screens that have some.
+   image widths to export, or use your own. The examples' numbers of visits are made up, and each
+   lists only the screens that have some.
 5. Copy the CSS and HTML, or a link that holds the whole project.
 
 Work is saved in the browser, and there's Undo. While an entry is wrong, the page says why, and
@@ -56,6 +63,7 @@ card width, most columns, gap and side margins. Products, the sidebar and the ra
 - A tier's start is a breakpoint, even if the columns stay the same.
 - The sawtooth draws each tier's minimum and maximum over its own widths. One that's far above every
   card is named at the top, with an arrow. A tier that's too narrow on the chart has no labels.
+  A "min" or "max" label is hidden while the card's width would print over it, and its line stays.
 - Every loss of columns has its own warning, which lasts until there are at least as many as just
   before it, or the range ends. So two can overlap. Its cause is whatever changes at that pixel. If
   a tier starts just where the sidebar appears, it names both, even if one alone would take as many.
@@ -65,6 +73,25 @@ card width, most columns, gap and side margins. Products, the sidebar and the ra
   tiers that have a half-empty row, each to the highest limit that clears it, in one step for Undo.
 - Tiers are saved, and travel in links. A project or a link from before there were tiers has one.
   A copy of the page from before then can't read the new ones.
+
+## Your own image widths
+
+"Use my widths" puts the widths under "Compare with the widths you use now" in place of the chosen
+ones: in the summary, the images' heading, the pictures and their shares of visits, the image chart,
+the table of screens and the exported HTML. It never changes a layout or the CSS.
+
+- They're listed from the smallest up. A repeat counts once, and a width with no visits stays in.
+- The page says that they're yours, and doesn't call their waste the least possible. The bars and
+  the comparison still describe the chosen widths. A bar leaves the switch on, and doesn't limit how
+  many of yours are used.
+- They can't be used if the field is empty or unreadable, has over 16 different widths, or would
+  leave a card blurry. That's any card in the range at the highest expected density, even on a
+  screen that isn't listed, so a change to the design or the screens can bring it about.
+- Until that's mended, the page uses the chosen widths, and says why under the field and above the
+  code. The switch stays on.
+- On an expected screen in the range, the code fetches the image that the page names, either way.
+- The switch is saved, travels in links, and is one step for Undo. It's off in the first example,
+  and in anything saved or linked before there was one.
 
 ## The screens that the code is for
 
