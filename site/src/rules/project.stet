@@ -13,6 +13,12 @@ pub data Project {
   screens: Screens = Audience.mixed.screens(),
   budget: Budget = 4,
   own_widths: Text = "300, 600, 900",
+  uses_own_widths: Bool = false,
+}
+
+// What's typed as one's own widths, if they're to be used.
+pub fn Project.wanted_widths(self) -> Str? {
+  if @uses_own_widths { @own_widths } else { none }
 }
 
 // An old link has to be read as the version that it was made with, just as a saved project does.

@@ -3,7 +3,10 @@ import ./designs { shop }
 import ./workspace { Workspace }
 
 // This is how a project was written before there were tiers.
-const old_text = `{"design":{"min_card":150,"max_card":250,"gap":4,"margin":8,"max_columns":6,"products":30,"has_sidebar":false,"sidebar_from":900,"sidebar_width":200,"narrowest":360,"widest":1920},"screens":[],"budget":2,"own_widths":"1"}`
+pub const old_text = `{"design":{"min_card":150,"max_card":250,"gap":4,"margin":8,"max_columns":6,"products":30,"has_sidebar":false,"sidebar_from":900,"sidebar_width":200,"narrowest":360,"widest":1920},"screens":[],"budget":2,"own_widths":"1"}`
+
+// And this is how the shop was, before there was a switch for one's own widths.
+pub const old_shop_text = `{"design":{"stet_version":2,"tiers":[{"start":200,"min_card":140,"max_card":240,"gap":8,"margin":12,"max_columns":4},{"start":768,"min_card":200,"max_card":300,"gap":16,"margin":24,"max_columns":4},{"start":1280,"min_card":220,"max_card":320,"gap":24,"margin":40,"max_columns":7}],"products":24,"has_sidebar":true,"sidebar_from":1024,"sidebar_width":260,"narrowest":320,"widest":2560},"screens":[{"name":"Phone","width":390,"density":3000,"visits":5}],"budget":2,"own_widths":"1000"}`
 
 const upgraded = Project {
   design: Measures {
@@ -20,7 +23,7 @@ const upgraded = Project {
   own_widths: "1",
 }
 
-fn link_to(text: Str) -> Text { "project={codec.base64_url(text)}" }
+pub fn link_to(text: Str) -> Text { "project={codec.base64_url(text)}" }
 
 test "a link from before there were tiers has one, with its measures" {
   expect from_fragment(link_to(old_text)) == upgraded

@@ -1,4 +1,5 @@
 // The design and the audience that are being worked on, and what follows from them.
+import ../rules/lineup { lineup_for }
 import ../rules/plan { best_plans, counted, expected_densities, sharpest }
 import ../rules/survey { Survey }
 import ../rules/tally { tally_of }
@@ -25,5 +26,10 @@ pub live plans = best_plans(@survey, @screens)
 pub live tallies =
   @plans.map(images => tally_of(images, @design, @screens) else panic("a plan serves every screen"))
 
-pub live images = @plans[@budget - 1]
-pub live tally = @tallies[@budget - 1]
+pub live chosen_tally = @tallies[@budget - 1]
+
+// The images that the page names and exports, which may be one's own.
+live lineup = lineup_for(store.current.wanted_widths(), @plans[@budget - 1], @survey, @screens)
+pub live images = @lineup.images
+pub live source = @lineup.source
+pub live tally = tally_of(@images, @design, @screens) else panic("a lineup serves every screen")

@@ -7,5 +7,6 @@
   border-top: 1px solid var(--rule);
 
   & label { flex: 0 1 19rem }
+  & .use { flex: none; padding-block: 0.3rem }
   & p { flex: 1 1 18rem; padding-block: 0.3rem }
 }

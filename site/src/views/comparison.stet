@@ -1,4 +1,4 @@
-// Sets the chosen widths beside those that someone already uses.
+// Sets the chosen widths beside those that someone already uses, which can take their place.
 import ../rules/chooser { ImageWidth }
 import ../rules/plan { ceiling }
 import ../rules/reading { read_image_widths }
@@ -21,6 +21,15 @@ pub view Comparison() {
         on.blur={store.end_gesture()}
       />
     </label>
+    <label class="use">
+      <input
+        type="checkbox"
+        role="switch"
+        checked={store.current.uses_own_widths}
+        on.change={store.change(project => project.uses_own_widths = checked)}
+      />
+      "Use my widths"
+    </label>
     <p id="comparison" role="status">
       if read_image_widths(@typed) is some(own) {
         {compare(own)}
@@ -42,7 +51,7 @@ fn compare(own: [ImageWidth]) -> Text {
 }
 
 fn saving_over(own: Tally) -> Text {
-  saved = own.sent() - work.tally.sent()
+  saved = own.sent() - work.chosen_tally.sent()
   difference = percent_text(share(saved.abs(), own.sent()))
   if saved > 0 { return "The chosen widths send {difference} fewer pixels." }
   if saved < 0 {

@@ -1,4 +1,4 @@
-// The chosen image widths, and what each further one would save.
+// The image widths, and what each further chosen one would save.
 import icons { Icon }
 import ../rules/chooser { ImageWidth }
 import ../rules/plan { Budget, most_images }
@@ -28,7 +28,8 @@ pub view Images() {
 }
 
 fn headline() -> Text {
-  "Export images at {work.images.map(image => "{image}").join(", ")} px"
+  widths = work.images.map(image => "{image}").join(", ")
+  if work.source is :own { "Your images are {widths} px" } else { "Export images at {widths} px" }
 }
 
 fn verdict() -> Text {
@@ -37,6 +38,10 @@ fn verdict() -> Text {
   }
 
   wasted = percent_text(work.tally.wasted_share())
+  if work.source is :own {
+    return "{wasted} of the pixels sent are wasted with your widths."
+  }
+
   if work.images.size < work.budget {
     return "These waste {wasted} of the pixels sent, so there's no need for {work.budget}."
   }
@@ -50,7 +55,12 @@ view Budgets() {
     <div class="budgets" role="group" aria-labelledby="budgets-title">
       for budget in 1..=most_images { <BudgetBar budget={budget}/> }
     </div>
-    <small class="muted">"Each bar is the least waste with that many."</small>
+    <small class="muted" id="budgets-hint">
+      "Each bar is the least waste with that many."
+      if work.source is :own {
+        " The bars are for the chosen widths, and don't limit yours."
+      }
+    </small>
   </div>
 }
 

@@ -13,7 +13,7 @@ pub view Outline() {
       if work.bands.size == 2 { " breakpoint" } else { " breakpoints" }
     </a>
     <a href="#images">
-      "Images at "
+      if work.source is :own { "Your images at " } else { "Images at " }
       <b class="images">{work.images.map(image => "{image}").join(", ")}</b>
       " waste "
       <b class="images">{percent_text(work.tally.wasted_share())}</b>

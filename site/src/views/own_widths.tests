@@ -1,0 +1,145 @@
+// "Use my widths", across the whole page. The figures here come from its ticket.
+import test_tabs { BrowserTab, css, open_tab }
+import ../rules/designs { shop }
+import ../rules/project { link_to, old_shop_text, old_text }
+import ./steps { enter, open_design }
+
+with test_tabs
+
+const field = "Compare with the widths you use now"
+const switch = "Use my widths"
+
+fn switched_on() -> BrowserTab {
+  tab = open_tab("/")
+  tab.click(switch)
+  tab
+}
+
+fn code(tab: BrowserTab, language: Str) -> Text {
+  tab.click(language)
+  tab.click(css("#code button[aria-label^=Copy]"))
+  tab.copied() else panic("the code was copied")
+}
+
+// The pictures' widths, which have to be those that the HTML offers too.
+fn images(tab: BrowserTab) -> List<Text> {
+  pictured = tab.texts(css(".sizes b"))
+  offered = code(tab, "HTML").split_text(".jpg ").list()[1..].map(rest => Text(rest.cut('w').0))
+  expect offered == pictured
+  pictured
+}
+
+fn summary(tab: BrowserTab) -> Text { tab.texts(css("nav a"))[2] }
+
+fn needs_and_gets(tab: BrowserTab, row: Int) -> List<Text> {
+  tab.texts(css("#screens tbody tr:nth-child({row}) > :is(:nth-child(5), :nth-child(6))"))
+}
+
+test "one's own widths take the place of the chosen ones" {
+  tab = open_tab("/")
+  expect not tab.is_checked(switch)
+
+  tab.click(switch)
+  expect summary(tab) == "Your images at 300, 600, 900 waste 46.4%"
+  expect tab.texts(css("#images hgroup > *"))
+    == ["Your images are 300, 600, 900 px", "46.4% of the pixels sent are wasted with your widths."]
+  expect images(tab) == ["300", "600", "900"]
+  expect tab.texts(css(".sizes small")) == ["31.0%", "69.0%", "0%"]
+  expect needs_and_gets(tab, 5) == ["513 px", "600 px"]   // The iPhone 14.
+  expect needs_and_gets(tab, 10) == ["163 px", "300 px"]  // The small laptop.
+  expect tab.texts(css("#comparison"))
+    == ["Yours waste 46.4%. The chosen widths send 32.5% fewer pixels."]
+}
+
+test "the image chart steps through them" {
+  tab = switched_on()
+  expect tab.texts(css("#image-readout")) == ["At 1600 px and 3×, a card needs 510 px and gets 600"]
+
+  // At 450 px, the cards are 201 wide, and need 603.
+  expect tab.attribute(css(".image-chart g g:nth-child(2) .gets"), "points")
+    == "360,600 449,600 450,900 531,900"
+}
+
+test "the switch is one step for Undo, apart from the typing before it" {
+  tab = switched_on()
+  tab.click("Undo")
+  expect not tab.is_checked(switch) and images(tab) == ["210", "370", "573", "840"]
+  expect tab.is_disabled("Undo")
+  tab.click("Redo")
+  expect tab.is_checked(switch) and images(tab) == ["300", "600", "900"]
+
+  tab.type(field, "1000")
+  tab.click(switch)
+  tab.press("ctrl+z")
+  expect tab.is_checked(switch) and images(tab) == ["1000"]
+
+  tab.click("Start over")
+  expect not tab.is_checked(switch)
+}
+
+test "they follow the field, and are the same after a reload, in another tab and from a link" {
+  tab = switched_on()
+  beside = open_tab("/")
+  tab.type(field, "1000, 200 600px, 400, 600")
+  tab.click("Copy link")
+  (_, fragment) = (tab.copied() else "").cut('#')
+  tab.reload()
+
+  for it in [tab, beside, open_tab("/#{fragment else ""}", browser: "other")] {
+    expect it.is_checked(switch) and images(it) == ["200", "400", "600", "1000"]
+    expect it.texts(css(".sizes small")) == ["20.0%", "39.0%", "41.0%", "0%"]
+    expect summary(it) == "Your images at 200, 400, 600, 1000 waste 32.1%"
+
+    // The Full HD monitor, the iPad and the Pixel.
+    expect [13, 8, 6].map(row => needs_and_gets(it, row)[1]) == ["200 px", "400 px", "600 px"]
+  }
+}
+
+test "a bar is still about the chosen widths, and doesn't limit one's own" {
+  tab = switched_on()
+  expect tab.texts(css(".budget small"))
+    == ["79.0%", "50.4%", "31.2%", "20.6%", "10.3%", "7.2%", "4.2%", "2.1%"]
+
+  tab.click("2 widths, 50.4% wasted")
+  expect tab.is_checked(switch) and images(tab) == ["300", "600", "900"]
+  expect tab.has_text(css("#comparison"), "The chosen widths send 8.1% more pixels")
+  expect tab.has_text(css("#budgets-hint"), "don't limit yours")
+
+  tab.click(switch)
+  expect images(tab) == ["513", "840"]
+  expect tab.texts(css("#budgets-hint")) == ["Each bar is the least waste with that many."]
+}
+
+test "they stay as the design changes" {
+  tab = switched_on()
+  enter(tab, "Gap", "24")
+  expect summary(tab) == "Your images at 300, 600, 900 waste 35.3%"
+  expect needs_and_gets(tab, 3) == ["840 px", "900 px"]  // The Galaxy S.
+}
+
+test "they serve a design with tiers, and change neither its layouts nor its CSS" {
+  tab = open_design(shop)
+  before = (code(tab, "CSS"), tab.texts(css(".stage, #warnings, #breakpoints")))
+  tab.type(field, "250, 350, 550, 600, 1000")
+  tab.click(switch)
+  expect summary(tab) == "Your images at 250, 350, 550, 600, 1000 waste 12.7%"
+  expect needs_and_gets(tab, 7) == ["597 px", "600 px"]   // The iPhone Pro Max.
+  expect needs_and_gets(tab, 13) == ["239 px", "250 px"]  // The Full HD monitor.
+  expect (code(tab, "CSS"), tab.texts(css(".stage, #warnings, #breakpoints"))) == before
+}
+
+// These images are what the page gave before it had the switch.
+test "an older link or save opens with the switch off, and the same images" {
+  (text, expected) =
+    each((old_text, "Images at 250 waste 0%"), (old_shop_text, "Images at 537, 903 waste 0%"))
+  linked = switched_on()
+  linked.visit("/#{link_to(text)}")
+
+  saved = open_tab("/", browser: "other")
+  saved.store(:local, "project", text)
+  saved.reload()
+
+  for tab in [linked, saved] {
+    expect not tab.is_checked(switch) and summary(tab) == expected
+  }
+}
