@@ -6,6 +6,7 @@ import ../rules/screens { density_text }
 import ../rules/tally { Tally, share, tally_of }
 import ../state/store
 import ../state/work
+import ./fallback { FallbackNotice }
 import ./words { percent_text }
 
 pub view Comparison() {
@@ -38,6 +39,7 @@ pub view Comparison() {
       }
     </p>
   </div>
+  <FallbackNotice role="status"/>
 }
 
 fn compare(own: [ImageWidth]) -> Text {

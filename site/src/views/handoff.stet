@@ -6,6 +6,7 @@ import ../rules/settings { explain }
 import ../rules/snippets { markup, style_sheet }
 import ../state/form
 import ../state/work
+import ./fallback { FallbackNotice }
 import ./words { span_text }
 
 table Language | label: Str {
@@ -35,6 +36,7 @@ pub view Handoff() {
         view label(choice) { {choice.label} }
       </tabs.Tabs>
     </header>
+    <FallbackNotice/>
     <LeftOutWarning/>
     if is_sidebar_left_out(work.design) {
       <p class="alert" id="no-sidebar">

@@ -1,6 +1,7 @@
 // "Use my widths", across the whole page. The figures here come from its ticket.
 import test_tabs { BrowserTab, css, open_tab }
 import ../rules/designs { shop }
+import ../rules/lineup { hundreds }
 import ../rules/project { link_to, old_shop_text, old_text }
 import ./steps { enter, open_design }
 
@@ -126,6 +127,55 @@ test "they serve a design with tiers, and change neither its layouts nor its CSS
   expect needs_and_gets(tab, 7) == ["597 px", "600 px"]   // The iPhone Pro Max.
   expect needs_and_gets(tab, 13) == ["239 px", "250 px"]  // The Full HD monitor.
   expect (code(tab, "CSS"), tab.texts(css(".stage, #warnings, #breakpoints"))) == before
+}
+
+// The notice under the field, which has to stand above the code too.
+fn notices(tab: BrowserTab) -> List<Text> {
+  expect tab.texts(css("#code p.warning")) == tab.texts(css("#images .warning"))
+  tab.texts(css("#images .warning"))
+}
+
+fn notice_that(reason: Str) -> Text {
+  "Your widths can't be used. {reason} Until that's mended, the page and the HTML have the chosen widths."
+}
+
+test "widths that can't be used give way to the chosen ones, and the page says why" {
+  tab = switched_on()
+  for (typed, reason) in [
+    (Text(""), "You haven't entered any."),
+    ("300, six hundred", "They can't be read as whole numbers from 1 to 10000."),
+    (hundreds(17), "There are 17 different ones, and the most is 16."),
+    ("300, 839", "The widest card would be blurry at 3× without one of 840 px or more."),
+  ] {
+    tab.type(field, typed)
+    expect notices(tab) == [notice_that(reason)]
+    expect tab.is_checked(switch) and images(tab) == ["210", "370", "573", "840"]
+    expect summary(tab) == "Images at 210, 370, 573, 840 waste 20.6%"
+  }
+
+  tab.type(field, hundreds(16))
+  expect notices(tab) == [] and images(tab).join(", ") == hundreds(16)
+}
+
+test "with the switch off, there's no notice" {
+  tab = open_tab("/")
+  tab.type(field, "")
+  expect notices(tab) == []
+}
+
+test "a design or a screen that outgrows them brings back the chosen ones, until it's put back" {
+  tab = switched_on()
+  enter(tab, "Maximum card width", "301")
+  expect notices(tab)
+    == [notice_that("The widest card would be blurry at 3× without one of 903 px or more.")]
+  expect images(tab).last() == "903"
+
+  enter(tab, "Maximum card width", "300")
+  expect notices(tab) == [] and images(tab) == ["300", "600", "900"]
+
+  enter(tab, "Pixel density", "3.5")
+  expect notices(tab)
+    == [notice_that("The widest card would be blurry at 3.5× without one of 1050 px or more.")]
 }
 
 // These images are what the page gave before it had the switch.
