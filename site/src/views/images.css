@@ -73,3 +73,14 @@
 
   & :global(svg) { width: 55%; height: auto; stroke-width: 1.25 }
 }
+
+/* One's own widths can be too many for a phone's row, so each gets a cell that the largest fills. */
+.sizes.many {
+  --cell: 3.5rem;
+
+  display: grid;
+  grid-template-columns: repeat(auto-fill, minmax(var(--cell), 1fr));
+  gap: 0.6rem 0.4rem;
+
+  & .picture { width: calc(var(--image) * var(--cell) / var(--largest)) }
+}

@@ -86,6 +86,7 @@ view Sizes() {
     <h3>"The images, and the visits that get each"</h3>
     <ol
       class="sizes"
+      class.many={work.source is :own and work.images.size > 6}
       style.--count={work.images.size}
       style.--largest={work.images.max() else 1}
       style.--total={work.images.sum(image => Int(image))}

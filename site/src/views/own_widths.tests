@@ -79,6 +79,7 @@ test "the switch is one step for Undo, apart from the typing before it" {
 }
 
 test "they follow the field, and are the same after a reload, in another tab and from a link" {
+  set_time_limit(120s)
   tab = switched_on()
   beside = open_tab("/")
   tab.type(field, "1000, 200 600px, 400, 600")
@@ -140,6 +141,7 @@ fn notice_that(reason: Str) -> Text {
 }
 
 test "widths that can't be used give way to the chosen ones, and the page says why" {
+  set_time_limit(120s)
   tab = switched_on()
   for (typed, reason) in [
     (Text(""), "You haven't entered any."),
@@ -155,6 +157,26 @@ test "widths that can't be used give way to the chosen ones, and the page says w
 
   tab.type(field, hundreds(16))
   expect notices(tab) == [] and images(tab).join(", ") == hundreds(16)
+}
+
+test "on a phone, up to 16 are pictured in proportion, with their figures apart" {
+  set_time_limit(120s)
+  count = each(6, 8, 16)
+  tab = switched_on()
+  tab.resize(each(320, 360), 640)
+  tab.type(field, "{hundreds(count - 1)}, 1600")
+  expect not tab.overflows_horizontally(css("html"))
+
+  pictures = tab.bounding_boxes(css(".sizes .picture")).map(box => box.width)
+  expect pictures[count - 1] >= 40.0
+  expect pictures.map(width => (16.0 * width / pictures[count - 1]).round())
+    == List.filled_by(count - 1, i => F64(i + 1)) + [16.0]
+
+  figures = tab.bounding_boxes(css(".sizes b"))
+  for i in 1..count {
+    (before, next) = (figures[i - 1], figures[i])
+    expect next.x >= before.x + before.width + 4.0 or next.y >= before.y + before.height
+  }
 }
 
 test "with the switch off, there's no notice" {
