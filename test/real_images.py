@@ -153,9 +153,9 @@ def checks_of(number, project):
     return [functools.partial(check, density) for density in [*named, UNEXPECTED]]
 
 
-def main():
+def main(projects):
     browser.chromium_or_skip()
-    checks = [check for pair in enumerate(PROJECTS, 1) for check in checks_of(*pair)]
+    checks = [check for pair in enumerate(projects, 1) for check in checks_of(*pair)]
     with concurrent.futures.ThreadPoolExecutor(3) as pool:
         results = list(pool.map(lambda check: check(), checks))
     for summary, wrong in results:
@@ -163,4 +163,5 @@ def main():
     return 1 if any(wrong for _, wrong in results) else 0
 
 
-sys.exit(main())
+if __name__ == "__main__":
+    sys.exit(main(PROJECTS))

@@ -7,7 +7,8 @@
 import ./chooser { ImageWidth, is_ascending, is_sorted }
 import ./design { Design, ScreenWidth, Tier }
 import ./layout { Layout, lay_out }
-import ./plan { expected_densities, image_for, is_sharp, sharpest }
+import ./lineup { lineup_for }
+import ./plan { Budget, best_plans, expected_densities, image_for, is_sharp, need_on, sharpest }
 import ./runs { Run, are_in_order, are_runs_of, runs_of }
 import ./screens { Density, Screen, need }
 import ./survey { Shape, Survey, shape_of }

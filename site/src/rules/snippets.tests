@@ -1,7 +1,8 @@
 // The scripts in test/ check what Chromium makes of these.
 import ./design { Measures, Tier }
 import ./designs { shop, with_tier }
-import ./plan { Budget, best_plans, expected_densities, image_for }
+import ./lineup { lineup_for }
+import ./plan { Budget, best_plans, ceiling, expected_densities, image_for }
 import ./project { Project }
 import ./screens { Screen, need }
 
@@ -137,20 +138,42 @@ test "a tier that's unused changes none of the code" (design: Design) {
 type Visitor = (u16, Density)
 type Visitors = List<Visitor> where it.size <= 4
 
-test "the markup gives each width the image that the page names, and a sharp one outside the range" (
-  design: Design,
-  visitors: Visitors,
-  budget: Budget,
-) {
-  // The widths are put inside the range, where the screens have a say in the images.
-  screens = visitors.map(((offset, density)) => Screen {
+// The widths are put inside the range, where the screens have a say in the images.
+fn screens_of(visitors: Visitors, design: Design) -> List<Screen> {
+  visitors.map(((offset, density)) => Screen {
     name: "",
     width: design.narrowest + offset % (design.widest - design.narrowest + 1),
     density,
     visits: 1,
   })
+}
 
-  project = Project { design, screens, budget }
+test "the markup gives each width the image that the page names, and a sharp one outside the range" (
+  design: Design,
+  visitors: Visitors,
+  budget: Budget,
+) {
+  expect_named_images(Project { design, screens: screens_of(visitors, design), budget })
+}
+
+type Draws = List<ImageWidth> where it.size <= 15
+
+test "so it does with one's own widths, whether or not they're wide enough to be used" (
+  design: Design,
+  visitors: Visitors,
+  draws: Draws,
+  largest: ImageWidth,
+) {
+  // All but one are put under the ceiling, where cards have a use for them.
+  screens = screens_of(visitors, design)
+  needed = ceiling(Survey(design), screens)
+  widths = draws.map(draw => 1 + draw % needed) + [Int(largest)]
+  own_widths = widths.map(width => "{width}").join(" ")
+  expect_named_images(Project { design, screens, own_widths, uses_own_widths: true })
+}
+
+fn expect_named_images(project: Project) {
+  (design, screens) = (project.design, project.screens)
   (html, images) = (markup_of(project), images_of(project))
   sources = figures(html, ".jpg ").map(it => it[0])
   expect figures(html, ".jpg ") == images.map(image => List.filled(2, Int(image)))
@@ -181,7 +204,9 @@ pub fn layouts_text(survey: Survey) -> Text {
 }
 
 fn images_of(project: Project) -> List<ImageWidth> {
-  best_plans(Survey(project.design), project.screens)[project.budget - 1]
+  survey = Survey(project.design)
+  chosen = best_plans(survey, project.screens)[project.budget - 1]
+  lineup_for(project.wanted_widths(), chosen, survey, project.screens).images
 }
 
 pub fn markup_of(project: Project) -> Text {

@@ -121,6 +121,27 @@ pub proof fn visitor_gets_planned_image(
   }
 }
 
+// So an expected screen in the range fetches the image in its row of the table, whether or not
+// one's own widths are wanted, and whatever is typed for them.
+pub proof fn expected_screen_gets_named_image(
+  survey: Survey,
+  screens: [Screen],
+  budget: Budget,
+  typed: Str?,
+  screen: Screen,
+) {
+  spec design = survey.design
+
+  require screens.has(screen) and design.covers(screen.width)
+
+  spec images = lineup_for(typed, best_plans(survey, screens)[budget - 1], survey, screens).images
+  spec sizes = sizes_for(survey, images, expected_densities(design, screens))
+  claim image_for(images, need_on(design, screen)) is some(named)
+    and fetched(sizes, images, screen.width, screen.density) == named
+
+  visitor_gets_planned_image(survey, screens, images, screen.width, screen.density)
+}
+
 // No visitor gets a blurry card from the exported code, whether or not their screen is in the
 // range.
 pub proof fn no_screen_gets_a_blurry_card(
