@@ -57,6 +57,7 @@ svg {
   background: var(--foreground);
   translate: calc(-50% - 0.75px) 50%;
 
+  /* sawtooth.css works out where this is, to keep its labels clear of it. */
   & b {
     position: absolute;
     right: 0.6rem;

@@ -5,6 +5,9 @@ import ./axis { Axis, screen_axis }
 
 pub live across = screen_axis(work.design)
 
+// Here the cursor's value is printed to the right of its dot, and elsewhere to the left.
+pub live is_near_start = @across.percent(cursor.screen) < 15.0
+
 // `marks` are SVG shapes in the data's own units, with y upward. They're stretched to fill the
 // chart, which would distort text, so `labels` is HTML that's laid over them. The cursor's dot is
 // at the height `value`.
@@ -42,7 +45,7 @@ pub view Plot(label: Str, up: Axis, value: Int, marks: view(), labels: view()) {
       <div class="cursor" style.left="{@across.percent(cursor.screen)}%">
         <span
           class="dot"
-          class.near-start={@across.percent(cursor.screen) < 15.0}
+          class.near-start={@is_near_start}
           style.bottom="{up.percent(value)}%"
         >
           <b>"{value} px"</b>

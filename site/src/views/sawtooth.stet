@@ -66,18 +66,20 @@ view TierMarks(position: Int) {
   <Limit name="min" card={tier.min_card} from={from} to={to}/>
 }
 
-// A limit that's over the top of the chart is named there, with no line.
+// A limit that's over the top of the chart is named there, with no line. The style sheet is told
+// where the cursor's dot is, and hides the name if the card's width would print over it.
 view Limit(name: Literal, card: Int, from: Int, to: Int) {
   live is_over = card > @up.high
+  live height = @up.percent(min(card, @up.high))
 
-  <Stretch
-    from={from}
-    to={to}
-    class="limit {name}"
-    class.over={@is_over}
-    style.bottom="{@up.percent(min(card, @up.high))}%"
-  >
-    <small>
+  <Stretch from={from} to={to} class="limit {name}" class.over={@is_over} style.bottom="{@height}%">
+    <small
+      class.near-start={plot.is_near_start}
+      style.--digits={"{card}".size}
+      style.--dot-digits={"{cursor.layout.card}".size}
+      style.--dot-along={F64(cursor.screen - from) / F64(max(to - from, 1))}
+      style.--dot-above={(@up.percent(cursor.layout.card) - @height) / 100.0}
+    >
       <span class="word">"{name} "</span>"{card}"
       if @is_over { " ↑" }
     </small>

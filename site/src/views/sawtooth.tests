@@ -1,7 +1,7 @@
-import test_tabs { css, open_blank_tab, open_tab }
-import ../rules/design { Measures }
+import test_tabs { BoundingBox, BrowserTab, css, open_blank_tab, open_tab }
+import ../rules/design { Design, Measures, Tier }
 import ../rules/designs { shop, with_tier }
-import ./steps { open_design }
+import ./steps { go_to, open_design }
 
 with test_tabs
 
@@ -126,4 +126,70 @@ test "an unused tier isn't drawn, and a limit that's far above the cards is only
   expect tab.texts(css(".tier-mark")) == ["Tier 2", "Tier 3"]
   expect tab.texts(css(".limit")) == ["max 300", "min 200", "max 2000 ↑", "min 220"]
   expect tab.texts(css(".stage .level")) == ["200", "225", "250", "275", "300"]
+}
+
+// How far a label is from the card's width, which is under 0 if they overlap.
+fn clearance(label: BoundingBox, value: BoundingBox) -> F64 {
+  across = max(label.x - value.x - value.width, value.x - label.x - label.width)
+  max(across, max(label.y - value.y - value.height, value.y - label.y - label.height))
+}
+
+fn are_hidden(tab: BrowserTab) -> List<Bool> {
+  tab.bounding_boxes(css(".limit small")).map(box => box.width == 0.0)
+}
+
+test "on a phone, a limit's label gives way to the card's width, and comes back" {
+  tab = open_design(shop)
+  tab.resize(360, 800)
+  go_to(tab, 768)
+  expect tab.texts(css(".stage .dot b")) == ["229 px"]
+  expect are_hidden(tab) == [true, false, false, false, false, false]
+
+  value = tab.bounding_box(css(".stage .dot b"))
+  labels = ".limit small, .tier-mark b, .count span, .stage :is(.level span, .tick, .handle)"
+  for label in tab.bounding_boxes(css(labels)).filter(box => box.width > 0.0) {
+    expect clearance(label, value) > 0.0
+  }
+
+  go_to(tab, 2560)
+  expect not are_hidden(tab).has(true)
+}
+
+// The first has labels that are cut short, and the second has two that are above the chart.
+const crowded: List<Design> = [
+  Measures {
+    tiers: [
+      Tier { min_card: 90, max_card: 150 },
+      Tier { start: 400, min_card: 100, max_card: 2000, max_columns: 2 },
+      Tier { start: 600, min_card: 180, max_card: 240 },
+    ],
+    widest: 1400,
+  },
+  Measures { tiers: [Tier {}, Tier { start: 500, min_card: 1000, max_card: 2000 }], widest: 700 },
+]
+
+test "the card's width never prints over a limit's label, which only gives way when it's near" {
+  set_time_limit(120s)
+  (design, window) = each((shop, 360), (shop, 1280), (crowded[0], 360), (crowded[1], 360))
+  tab = open_design(design)
+  tab.resize(window, 800)
+  tab.press_in(chart, "end")
+
+  var last_seen = tab.bounding_boxes(css(".limit small"))
+  var hidden = 0
+  for screen in design.narrowest..min(design.widest, 1000) by 24 {
+    go_to(tab, screen)
+    value = tab.bounding_box(css(".stage .dot b"))
+    for i, label in tab.bounding_boxes(css(".limit small")) {
+      if label.width > 0.0 {
+        expect clearance(label, value) >= 0.0
+        last_seen[i] = label
+      } else {
+        expect clearance(last_seen[i], value) < 12.0
+        hidden += 1
+      }
+    }
+  }
+
+  expect hidden > 0
 }
