@@ -77,6 +77,11 @@ test "a tier that starts where the sidebar appears makes one loss, with both cau
     == [(768, 895, :lost_columns(4, 3, :tier))]
 }
 
+test "both are named even if the tier is an exact copy, and so takes no column itself" {
+  expect found(Measures { tiers: [Tier {}, Tier { start: 1024 }], narrowest: 1000, widest: 1100 })
+    == [(1024, 1100, :lost_columns(5, 4, :both))]
+}
+
 test "a loss ends where a tier brings back more columns than there were" {
   tiers = [Tier {}, Tier { start: 1050, min_card: 110 }]
   expect found(Measures { tiers, narrowest: 1000, widest: 1100 })
