@@ -1,4 +1,6 @@
 import ./project { Project }
+import ./screens { most_screens }
+import ./tally { tally_of }
 
 const best_four: List<ImageWidth> = [210, 370, 573, 840]
 
@@ -36,4 +38,11 @@ test "there can be 16 different widths, however often they're repeated" {
 test "the widest has to be enough for every card in the range" {
   expect in_example("840") == Lineup { images: [840], source: :own }
   expect in_example(each("300, 839", "573", "1")) == falling_back(:too_narrow(840))
+}
+
+test "the waste doesn't overflow with the widest image and the most visits" {
+  screen = Screen { name: "", width: 360, density: 500, visits: 100_000_000 }
+  screens = List.filled(most_screens, screen)
+  lineup = lineup_for("10000", best_four, Survey(Project {}.design), screens)
+  expect tally_of(lineup.images, Project {}.design, screens)?.sent() == 2_000_000_000_000_000_000
 }
