@@ -174,17 +174,23 @@ values that the page works out, and stops before they're drawn or written as tex
   highest that would do, up to its own, and is only lower if that tier has a half-empty row.
   (rows.stet)
 - **No card gets an image smaller than it needs,** at any width in the range, and at any density up
-  to the highest that's expected. (plan.stet)
+  to the highest that's expected. That holds with "Use my widths" on too, whatever is typed.
+  (plan.stet, lineup.stet)
+- **Your widths are used whenever they can be:** just when the switch is on, the field can be read,
+  and it has at most 16 different widths, which keep every card sharp. The images are then the
+  widths that were read, each once, from the smallest up. Otherwise they're the chosen ones. Reading
+  the field, and which reason is given, are only tested. (lineup.stet)
 - **A visitor gets such an image from the exported `sizes`,** on any screen from 200 to 7680 px,
   whether or not it's in the range. In the range and at an expected density, it's the one that the
-  page names. This assumes a screen of whole pixels, and a browser that takes the smallest image
-  that `sizes` calls for. A real one may reuse a larger image that it has, or take a smaller one to
-  save data. (sizes.stet, with that browser and the style sheet's cards in proofs/sizes.stet)
+  page names, whether the widths are yours or chosen. This assumes a screen of whole pixels, and a
+  browser that takes the smallest image that `sizes` calls for. A real one may reuse a larger image
+  that it has, or take a smaller one to save data.
+  (sizes.stet, with that browser and the style sheet's cards in proofs/sizes.stet)
 - **The exported cards are never wider** than the widest in the range, or than the maximum of the
   nearest tier in use, on any screen. (proofs/sizes.stet)
-- **The image widths are the best there are.** No set of as many widths or fewer that keeps every
+- **The chosen widths are the best there are.** No set of as many widths or fewer that keeps every
   card sharp wastes fewer pixels on the expected screens. The counts of wasted pixels, and of the
-  visits that get each image, are right. (chooser.stet, plan.stet, tally.stet)
+  visits that get each image, are right, for yours too. (chooser.stet, plan.stet, tally.stet)
 - **The screens that the code leaves out are counted right.** There's a count just when an expected
   screen is outside the range, and its numbers of screens and visits are exact. The sidebar is said
   to be left out just when it's on and no width in the range has it. (coverage.stet)
@@ -206,7 +212,10 @@ don't overflow is checked at run time, and tested at the limits.
   the range.
 - Reading what's typed or pasted, and rounding a density up. report.tests reads generated lines
   back, however they're quoted and spaced.
-- Saving, Undo and the text of a link, including those from before there were tiers.
+- Saving, Undo and the text of a link, including those from before there were tiers or the switch.
+- That the switch reaches each part of the page that names an image, and no layout or CSS.
+- That a label on the sawtooth gives way. The style sheet estimates the labels' widths, so one can
+  go a few pixels early. sawtooth.tests measures them in Chromium.
 - Which tier a field edits, and where unfinished entries go when a tier is added or removed.
 - That no image is added for nothing. The proof would allow a spare one, within the budget.
 - The text of the exported CSS and HTML. snippets.tests reads it back for generated designs and
@@ -219,7 +228,7 @@ don't overflow is checked at run time, and tested at the limits.
   - test/real_images.py checks the image that's chosen at every width of five projects, and at
     some outside their ranges, at each expected density and at one other. It also opens each
     expected screen with the style sheet arriving late, and checks that only the named image is
-    fetched.
+    fetched. test/real_own_images.py does the same for two projects that use their own widths.
 
 To check it all, run `stet prove --thorough` and `stet test --thorough --scripts`.
 
