@@ -124,7 +124,7 @@ The code is made for the range alone, which is set under "Screens to check".
   square images, and any other fixed shape gives the same widths and percentages.
 - The largest image covers the widest card in the range at the highest expected density, or at 1× if
   that's higher. So it may get none of the expected visits. A screen outside the range is left out.
-  Images are ready for the sharpest screen that's expected in the range, and no more, so a 3.5×
+  The chosen images are ready for the sharpest screen expected in the range, and no more, so a 3.5×
   phone can get a soft one if only 3× is expected.
 - In the exported code, a screen outside the range has the columns, sidebar, gap and margins of the
   nearest one inside it. Its cards grow no wider than that tier's maximum, or than the widest in the
@@ -217,7 +217,7 @@ don't overflow is checked at run time, and tested at the limits.
 - That a label on the sawtooth gives way. The style sheet estimates the labels' widths, so one can
   go a few pixels early. sawtooth.tests measures them in Chromium.
 - Which tier a field edits, and where unfinished entries go when a tier is added or removed.
-- That no image is added for nothing. The proof would allow a spare one, within the budget.
+- That no image is chosen for nothing. The proof would allow a spare one, within the budget.
 - The text of the exported CSS and HTML. snippets.tests reads it back for generated designs and
   screens, and works out each width's columns, card, gap, margins and image. It also checks that
   dropping the unused tiers changes none of the text.

@@ -19,7 +19,6 @@ fn reason(obstacle: Obstacle) -> Text {
     :empty => "You haven't entered any."
     :unreadable => "They can't be read as whole numbers from 1 to 10000."
     :too_many(count) => "There are {count} different ones, and the most is {most_own_widths}."
-    :too_narrow(needed) =>
-      "The widest card would be blurry at {density_text(work.top_density)}× without one of {needed} px or more."
+    :too_narrow(needed) => "The widest card would be blurry at {density_text(work.top_density)}× without one of {needed} px or more."
   }
 }

@@ -43,11 +43,7 @@ pub view Plot(label: Str, up: Axis, value: Int, marks: view(), labels: view()) {
       </svg>
       labels()
       <div class="cursor" style.left="{@across.percent(cursor.screen)}%">
-        <span
-          class="dot"
-          class.near-start={@is_near_start}
-          style.bottom="{up.percent(value)}%"
-        >
+        <span class="dot" class.near-start={@is_near_start} style.bottom="{up.percent(value)}%">
           <b>"{value} px"</b>
         </span>
         <span class="handle">"{cursor.screen}"</span>
