@@ -29,7 +29,8 @@ chosen widths.
 Work is saved in the browser, and there's Undo. While an entry is wrong, the page says why, and
 shows the last design that worked. Undo ends at a reload, so Start over, an example or a pasted
 report is then final. Unfinished entries end there too: a wrong field, a report that isn't sent, or
-a table's cell, which is only saved on Enter or on leaving it.
+a table's cell, which is only saved on Enter or on leaving it. If you leave it by pressing elsewhere
+in a sorted table, the rows keep their order until you let go.
 
 Opening a link sets your own project aside, where it stays until you bring it back or forget it.
 A link's project isn't set aside unless you've changed it.

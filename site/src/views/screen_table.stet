@@ -49,8 +49,26 @@ fn line_at(position: Size) -> Line {
 
 pub view ScreenTable() {
   var query = one_page
-  live table =
-    data_table.table(@lines, line => "{line.position}", headings, @query, on.query: @query = value)
+
+  // A press ends a cell's edit, which could sort the rows again and move a button from under the
+  // pointer. So they keep their order until the click is over.
+  var held: List<Line>? = none
+
+  action hold_order() {
+    restart if running
+
+    @held = @lines
+    await Window.wait_for(["click", "dragend", "keydown"])
+    @held = none
+  }
+
+  live table = data_table.table(
+    @held else @lines,
+    line => "{line.position}",
+    headings,
+    @query,
+    on.query: @query = value,
+  )
 
   <section class="panel" id="screens">
     <header>
@@ -65,8 +83,11 @@ pub view ScreenTable() {
       label="Expected screens"
       cards={false}
       empty="Add a screen, or pick an example."
+      on.mousedown={if event.button == 0 { hold_order() }}
     >
-      view cell(line, field) { <LineCell line={line} field={field}/> }
+      view cell(line, field) {
+        <LineCell line={@lines.get(line.position) else line} field={field}/>
+      }
     </data_table.Table>
     <div class="row">
       <button disabled={audience.is_full} on.click={add_screen()}>

@@ -70,6 +70,20 @@ test "an edit goes to the right screen when the table is sorted" {
   expect figures(tab, 1)[0] == "164 px"
 }
 
+test "a press that ends an edit lands on its row, though the edit changes the order" {
+  tab = open_tab("/")
+  tab.click("Screen")
+  tab.type("iPhone Pro Max name", "")
+
+  // This needs Chromium, where a click misses a button that moves between the press and the
+  // release.
+  _ = tab.bounding_box("Remove MacBook")
+  tab.click("Remove MacBook")
+  expect tab.is_visible("9,200 visits from 13 screens.")
+    and tab.count(css("#screens tbody tr")) == 13
+  expect figures(tab, 13)[0] == "573 px"  // A screen with no name goes last.
+}
+
 test "an example replaces the screens, and they can all be removed" {
   tab = open_tab("/")
   tab.click("Mostly desks")
