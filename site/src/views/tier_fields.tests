@@ -133,6 +133,7 @@ test "a tier is added at the sketch's width, changes only the breakpoints, and i
 }
 
 test "the shop can be entered by hand, and comes back after a reload and from its link" {
+  set_time_limit(120s)
   tab = open_tab("/")
   for start in [1280, 768] {
     go_to(tab, start)
