@@ -144,11 +144,16 @@ The code is made for the range alone, which is set under "Screens to check".
 ## The rules, and what's proved
 
 These are proved for every design and every list of screens, in site/src/rules. Each is about the
-values that the page works out, and stops before they're drawn or written as text.
+values that the page works out. Reading what you enter, putting a button's change in the project,
+saving, drawing and writing the code are only tested.
+
+The rules about images count only the expected screens that are in the range. The **top density**
+is the highest of theirs, or 1× if that's higher. A screen that's sharper than that can get a
+blurry card. Listing it doesn't help unless it's in the range.
 
 - **The widths add up.** Margins, sidebar, cards and gaps add up to the screen width, in whole
   pixels. The columns are as many as fit, and the cards as wide as fit, within their tier's limits.
-  (layout.stet)
+  A card is only under the minimum if even one doesn't fit. (layout.stet)
 - **A tier's measures never affect another tier's layouts.** A width's tier is the last that has
   started. Any design with the same sidebar and those measures there gives it the same layout.
   (design.stet, layout.stet)
@@ -158,37 +163,28 @@ values that the page works out, and stops before they're drawn or written as tex
 - **Adding a tier changes no width's measures,** and is only refused if one starts there or there
   are four. Removing one gives its widths to the one before and changes no others, and only a lack
   of room can be wrong afterward. A tier is unused just when the range has none of its widths.
-  Putting these changes in the project is only tested. (tiers.stet)
+  (tiers.stet)
 - **Every width is checked.** Each width in the range is laid out. The bands between breakpoints
   cover them all, and each has the right number of columns for every width in it. Each tier that
-  starts in the range begins a band. Columns are only ever lost there, or where the sidebar appears.
-  (survey.stet, layout.stet)
+  starts in the range begins a band. Columns are only ever lost where a tier starts or the sidebar
+  appears. (survey.stet, layout.stet)
 - **The warnings are true, and none is missing or repeated.** That holds for squeezed cards,
   half-empty rows, lost columns and capped cards. Each warning covers just the widths that have its
   problem, and its figures are right. Every loss of columns has its own, which begins at the loss,
   and lasts until they're all back or the range ends. Its cause includes a tier just if one starts
   there, and the sidebar just if it appears there.
   (warnings.stet, with the meanings in proofs/warnings.stet)
-- **The remedies work, and are the nearest.** Once one is taken, no last row is half empty at any
-  width. The numbers of products are the nearest below and above the design's that would do, and one
-  is only missing if there's none on that side from 1 to 500. Each tier's limit on columns is the
-  highest that would do, up to its own, and is only lower if that tier has a half-empty row.
-  (rows.stet)
+- **The remedies work, and are the nearest.** With any one of them, no last row is half empty in the
+  range. The page offers the nearest numbers of products that would do, below and above yours, if
+  there are any from 1 to 500. It lowers the limit on columns only in a tier with a half-empty row,
+  and no further than it must. (rows.stet)
 - **No card gets an image smaller than it needs,** at any width in the range, and at any density up
-  to the highest that's expected. That holds with "Use my widths" on too, whatever is typed.
+  to the top density. That holds with "Use my widths" on too, whatever is typed.
   (plan.stet, lineup.stet)
 - **Your widths are used whenever they can be:** just when the switch is on, the field can be read,
   and it has at most 16 different widths, which keep every card sharp. The images are then the
-  widths that were read, each once, from the smallest up. Otherwise they're the chosen ones. Reading
-  the field, and which reason is given, are only tested. (lineup.stet)
-- **A visitor gets such an image from the exported `sizes`,** on any screen from 200 to 7680 px,
-  whether or not it's in the range. In the range and at an expected density, it's the one that the
-  page names, whether the widths are yours or chosen. This assumes a screen of whole pixels, and a
-  browser that takes the smallest image that `sizes` calls for. A real one may reuse a larger image
-  that it has, or take a smaller one to save data.
-  (sizes.stet, with that browser and the style sheet's cards in proofs/sizes.stet)
-- **The exported cards are never wider** than the widest in the range, or than the maximum of the
-  nearest tier in use, on any screen. (proofs/sizes.stet)
+  widths that were read, each once, from the smallest up. Otherwise they're the chosen ones. Which
+  reason the page gives is only tested. (lineup.stet)
 - **The chosen widths are the best there are.** No set of as many widths or fewer that keeps every
   card sharp wastes fewer pixels on the expected screens. The counts of wasted pixels, and of the
   visits that get each image, are right, for yours too. (chooser.stet, plan.stet, tally.stet)
@@ -197,14 +193,29 @@ values that the page works out, and stops before they're drawn or written as tex
   to be left out just when it's on and no width in the range has it. (coverage.stet)
 - **The widened range holds every expected screen, and is no wider than that needs.** Neither end
   moves inward, and no other measure changes. It's only refused for a width in it that has no room
-  for a card. Putting it in the project is only tested. (coverage.stet)
+  for a card. (coverage.stet)
 - **Opening a link, or bringing a project back, loses none of your own.** Each is either open or set
-  aside afterward, unless it's just the page's example or an unchanged link's. Saving them in the
-  browser is only tested. (workspace.stet)
+  aside afterward, unless it's the page's example, or came from a link and is unchanged.
+  (workspace.stet)
 
-Working out the layouts, the warnings, the remedies and the `sizes` is also proved never to panic.
-The rules about choosing and counting images hold whenever those give an answer. That the counts
-don't overflow is checked at run time, and tested at the limits.
+Three more rules are proved for a model of the exported code and of a browser, in sizes.stet and
+proofs/sizes.stet:
+
+- **No visitor gets a blurry card,** on any screen from 200 to 7680 px, in the range or not, up to
+  the top density.
+- **An expected screen in the range fetches the image that the page names,** whether the widths are
+  yours or chosen.
+- **The exported cards are never wider** than the widest in the range, or than the maximum of the
+  nearest tier in use.
+
+The model's browser has a width in whole pixels and a density in whole thousandths, and takes the
+smallest image that's enough. A real one can differ. Under zoom, its width and density may be
+neither, and it can then fetch a larger or a smaller image than the page names (see REVIEWS.md). It
+may also reuse a larger image that it has, or take a smaller one to save data.
+
+Working out the layouts, the warnings, the remedies and the `sizes` is proved never to crash.
+Choosing images and counting waste aren't: a count that grew too large would stop with an error,
+and not give a wrong answer. They're tested at the largest inputs.
 
 ## What's only tested
 
@@ -222,7 +233,7 @@ don't overflow is checked at run time, and tested at the limits.
 - The text of the exported CSS and HTML. snippets.tests reads it back for generated designs and
   screens, and works out each width's columns, card, gap, margins and image. It also checks that
   dropping the unused tiers changes none of the text.
-- What Chromium makes of that text. No other browser is tried.
+- What Chromium makes of that text. No other browser is tried, and nor is browser zoom.
   - test/real_browser.py lays it out at every width of nine designs, with no scroll bar, with one
     of 15 px and from right to left, and compares it with the page's own answers. It also tries
     one design with a scroll bar that's forced.
