@@ -56,3 +56,55 @@ None of these breaks a stated rule, but each could hurt someone.
 - **Start over asks nothing, and a reload makes it final.** So does any change in another tab.
 - **Projects that are set aside can look the same.** Two that differ only in products, margins,
   sidebar, range or own widths have the same description, so "Forget it" can take the wrong one.
+
+## 2027-01-09, second review, at 7bb1583
+
+The code is the same as above, so those two bugs are still open. I tried the released page in
+Chromium 156, where that review didn't look:
+
+- Dragging the sketch by mouse and by touch, with several ranges and windows. The bug showed here.
+- 24 runs of 90 random presses, drags and entries, right and wrong. The fields agreed with what was
+  saved, and Undo to the start, Redo to the end and a reload each gave the right page.
+- The sawtooth's labels and the sketch's last row, measured at every 20th width of 24 generated
+  designs, in windows of 320 to 1400 px. The card's width never printed over a limit's label.
+- The exported code on 21 expected screens at 0.5× to 5×, as on a phone, and with a forced scroll
+  bar or gutter. Each fetched its named image. Copying HTML of 500 lines gave all of it.
+- 200 screens of 100,000,000 visits each, odd and very long names through a reload and a link, three
+  links opened at once, a frozen tab, a tab kept for Back, Ctrl+Z and double clicks.
+
+### Bugs
+
+**1. The sketched window jumps when you take hold of its grip, and can go the wrong way.**
+
+- Input: in the first example, in a browser 1920 px wide, set Widest to 1440 and Screen to 1200.
+  Press the grip on the sketched window's right edge, and drag it 100 px to the right.
+- Right answer: the press leaves the screen at 1200, and the drag widens it. The page says "Drag the
+  window or the chart", and README.md says that the sketch's edge lands on a value of the chart's
+  axis. That's how it works with Widest at 2560 or 1920.
+- What happened: the press alone made it 954, and the edge jumped 155 px away from the pointer. The
+  drag to the right ended at 1081, which is narrower than it began. Four presses on the grip, with
+  no drag, gave 954, 759, 604 and 480.
+- It jumps upward too. In a browser 1400 px wide, with a range of 1024 to 1920, a press on the grip
+  takes 1440 to 1696.
+- On a 390 px phone it happens in the first example as it stands. Dragging the grip 5 px to the left
+  takes the screen from 1600 up to 2517, and the grip doesn't follow the finger.
+
+The figures are right for the width that it lands on, and no work is lost.
+
+### For the owner to decide
+
+None of these breaks a stated rule.
+
+- **A double click removes two things.** With two projects set aside, one on the first "Forget it"
+  forgets both, since the second slides under the pointer. It takes two Undos to get them back, and
+  a reload makes it final. One on iPhone 14's ✕ removes the Pixel too, and one on tier 3's Remove
+  takes tier 2 as well.
+- **Undo of a wrong entry also takes back the change before it.** Remove a screen, type `2o` for
+  Gap, and press Undo. The gap is mended, but the screen is back too, which may be out of sight.
+- **The Screen field ignores `768px` without a word,** though it's marked "px" and the design's
+  fields take that. It goes on showing `768px` after Enter, and "Add a tier" starts one at 1600.
+- **The waste is for windows exactly as wide as the listed screens.** Paste `1707, 1.5, 500` and
+  `390, 3, 500`, and the page says 0%. A window of 1708 px at 1.5× needs 242 px and gets 513, not
+  240. Only the image chart shows that. Should the page say so beside the figure?
+- **A space that marks thousands splits one of your widths.** `300, 600, 1 200, 1 900` exports
+  images of 1, 200, 300, 600 and 900 px. The heading lists them, but nothing warns.
