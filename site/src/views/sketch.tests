@@ -1,5 +1,6 @@
-import test_tabs { css, open_tab }
-import ./steps { go_to }
+import test_tabs { BrowserTab, css, open_blank_tab, open_tab }
+import ../rules/design { Measures, ScreenWidth }
+import ./steps { go_to, open_design }
 
 with test_tabs
 
@@ -56,4 +57,61 @@ test "the window can be dragged to another width" {
   tab.point_at(css(".desk"), width * 0.5, 100.0)
   tab.pointer_up()
   expect tab.texts(css("#readout")) == ["5 columns of 181 px"]
+}
+
+fn sketch_of(narrowest: ScreenWidth, widest: ScreenWidth, screen: Int, browser: Int) -> BrowserTab {
+  tab = open_design(Measures { narrowest, widest })
+  tab.resize(browser, 900)
+  go_to(tab, screen)
+  tab
+}
+
+fn shown(tab: BrowserTab) -> Int {
+  tab.value("Screen width").to_int() else panic("it's a number")
+}
+
+// The grip is on the window's right edge, halfway down.
+fn grip_x(tab: BrowserTab) -> F64 { tab.bounding_box(css(".window")).width }
+
+const grip_y = 124.0
+
+fn drag(tab: BrowserTab, from: F64, to: F64) {
+  tab.point_at(css(".desk"), from, grip_y)
+  tab.pointer_down()
+  if to != from { tab.point_at(css(".desk"), to, grip_y) }
+  tab.pointer_up()
+}
+
+test "a press on the grip changes nothing, where the sketch is smaller than the chart" {
+  tab = sketch_of(320, 1440, 1200, 1920)
+  start = grip_x(tab)
+  for _ in 0..4 {
+    drag(tab, start, start)
+    expect shown(tab) == 1200
+  }
+
+  drag(tab, start, start + 100.0)
+  expect shown(tab) > 1200 and (grip_x(tab) - (start + 100.0)).abs() < 1.0
+}
+
+test "nor does it where the chart's axis doesn't start at zero" {
+  tab = sketch_of(1024, 1920, 1440, 1400)
+  start = grip_x(tab)
+  drag(tab, start, start)
+  expect shown(tab) == 1440
+
+  drag(tab, start, start - 50.0)
+  expect shown(tab) < 1440 and (grip_x(tab) - (start - 50.0)).abs() < 1.0
+}
+
+test "on a phone, a small drag of the grip makes a small change" {
+  tab = open_blank_tab()
+  tab.add_touch_screen()
+  tab.resize(390, 800)
+  tab.visit("/")
+  start = grip_x(tab)
+  tab.finger_down(css(".desk"), start, grip_y)
+  tab.finger_move(css(".desk"), start - 20.0, grip_y)
+  tab.finger_up()
+  expect 1300 <= shown(tab) < 1600
 }
