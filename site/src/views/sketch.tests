@@ -1,5 +1,6 @@
+import random
 import test_tabs { BrowserTab, css, open_blank_tab, open_tab }
-import ../rules/design { Measures, ScreenWidth }
+import ../rules/design { Design, Measures, Tier }
 import ./steps { go_to, open_design }
 
 with test_tabs
@@ -59,8 +60,8 @@ test "the window can be dragged to another width" {
   expect tab.texts(css("#readout")) == ["5 columns of 181 px"]
 }
 
-fn sketch_of(narrowest: ScreenWidth, widest: ScreenWidth, screen: Int, browser: Int) -> BrowserTab {
-  tab = open_design(Measures { narrowest, widest })
+fn sketch_of(design: Design, screen: Int, browser: Int) -> BrowserTab {
+  tab = open_design(design)
   tab.resize(browser, 900)
   go_to(tab, screen)
   tab
@@ -83,7 +84,7 @@ fn drag(tab: BrowserTab, from: F64, to: F64) {
 }
 
 test "a press on the grip changes nothing, where the sketch is smaller than the chart" {
-  tab = sketch_of(320, 1440, 1200, 1920)
+  tab = sketch_of(Measures { widest: 1440 }, 1200, 1920)
   start = grip_x(tab)
   for _ in 0..4 {
     drag(tab, start, start)
@@ -95,7 +96,7 @@ test "a press on the grip changes nothing, where the sketch is smaller than the 
 }
 
 test "nor does it where the chart's axis doesn't start at zero" {
-  tab = sketch_of(1024, 1920, 1440, 1400)
+  tab = sketch_of(Measures { narrowest: 1024, widest: 1920 }, 1440, 1400)
   start = grip_x(tab)
   drag(tab, start, start)
   expect shown(tab) == 1440
@@ -114,4 +115,50 @@ test "on a phone, a small drag of the grip makes a small change" {
   tab.finger_move(css(".desk"), start - 20.0, grip_y)
   tab.finger_up()
   expect 1300 <= shown(tab) < 1600
+}
+
+// The range, the widest card and the browser's width each have a say in the sketch's scale.
+fn drawn_sketch(seed: u64, browser: Int) -> (BrowserTab, Design) {
+  var generator = random.new(seed)
+  narrowest = 320 + generator.below(1500)
+  widest = narrowest + [100, 900, 5000][generator.below(3)]
+  tier = Tier { max_card: 156 + generator.below(900), max_columns: 1 + generator.below(10) }
+  design: Design = Measures { tiers: [tier], narrowest, widest }
+  (sketch_of(design, narrowest + generator.below(widest - narrowest), browser), design)
+}
+
+test "at any scale, the grip is taken without a jump, and goes with the pointer to either end" {
+  set_time_limit(120s)
+  browser = each(360, 700, 1300, 1920)
+  (tab, design) = drawn_sketch(u64(browser + each(0..3)), browser)
+  (screen, start) = (shown(tab), grip_x(tab))
+  scale = start / F64(screen)
+
+  // The grip is 9 px wide, and may be taken anywhere.
+  for offset in [-3.0, 0.0, 3.0] {
+    drag(tab, start + offset, start + offset)
+    expect shown(tab) == screen
+  }
+
+  tab.pointer_down()
+  for distance in [8.0, -8.0, 60.0, -60.0, 9000.0, -9000.0, 0.0] {
+    tab.point_at(css(".desk"), start + 3.0 + distance, grip_y)
+    wanted = (F64(screen) + distance / scale).clamp(F64(design.narrowest), F64(design.widest))
+    expect (F64(shown(tab)) - wanted).abs() < 1.0
+
+    // A phone's sketch is scaled afresh for each screen.
+    if browser >= 640 { expect (grip_x(tab) - wanted * scale).abs() < 2.0 }
+  }
+
+  tab.pointer_up()
+  expect shown(tab) == screen
+}
+
+test "at any scale, a press away from the grip takes the screen that's drawn as far as there" {
+  browser = each(360, 700, 1920)
+  tab = sketch_of(Measures { narrowest: 900, widest: 1600 }, 1600, browser)
+  there = (grip_x(tab) * 0.75).round()
+  wanted = 1600.0 * there / grip_x(tab)
+  drag(tab, there, there)
+  expect (F64(shown(tab)) - wanted).abs() < 1.0
 }
