@@ -26,6 +26,11 @@ chosen widths.
    lists only the screens that have some.
 5. Copy the CSS and HTML, or a link that holds the whole project.
 
+A press on the sketched window's grip changes nothing, and a drag keeps the grip under the pointer
+as far as the range goes. A press elsewhere in the sketch brings the edge to the pointer. In a
+browser under 640 px wide, the window is scaled to fit, so the grip may stay behind, and a drag goes
+by the scale that it began with.
+
 Work is saved in the browser, and there's Undo. While an entry is wrong, the page says why, and
 shows the last design that worked. Undo ends at a reload, so Start over, an example or a pasted
 report is then final. Unfinished entries end there too: a wrong field, a report that isn't sent, or
@@ -256,7 +261,7 @@ shortcuts. It leaves these parts where they might have fitted:
   into the tier that's being edited. So the tiers are the look's segmented buttons.
 - widgets/range_slider can't hold a minimum that's over its maximum, which the form allows for a
   while, so that the two can be changed in either order.
-- extra/panes' divider reports pixels moved. The sketch's edge has to land on a value of the chart's
-  axis, so it shares the chart's own dragging.
+- extra/panes' divider is only dragged from its own line, and stops a finger from scrolling. The
+  sketch takes a press anywhere, and has to let a finger scroll, so it shares the charts' dragging.
 - extra/zoomable would scale a chart's labels and take over its drag. Narrowing the range of screens
   zooms the charts instead.

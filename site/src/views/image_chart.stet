@@ -42,7 +42,7 @@ pub view ImageChart() {
         }
       </div>
     </div>
-    <Plot label="Image width by screen width" up={@up} value={image_in(cursor.layout)}>
+    <Plot label="Image width by screen width" up={@up} reading={image_in(cursor.layout)}>
       view marks() {
         for band in work.bands key band.from { <BandImages band={band}/> }
       }

@@ -10,8 +10,8 @@ pub live is_near_start = @across.percent(cursor.screen) < 15.0
 
 // `marks` are SVG shapes in the data's own units, with y upward. They're stretched to fill the
 // chart, which would distort text, so `labels` is HTML that's laid over them. The cursor's dot is
-// at the height `value`.
-pub view Plot(label: Str, up: Axis, value: Int, marks: view(), labels: view()) {
+// at the height `reading`.
+pub view Plot(label: Str, up: Axis, reading: Int, marks: view(), labels: view()) {
   <div class="plot">
     <Scrubber
       role="slider"
@@ -20,8 +20,9 @@ pub view Plot(label: Str, up: Axis, value: Int, marks: view(), labels: view()) {
       aria-valuemin={work.design.narrowest}
       aria-valuemax={work.design.widest}
       aria-valuenow={cursor.screen}
-      aria-valuetext="{value} px on a screen of {cursor.screen} px"
+      aria-valuetext="{reading} px on a screen of {cursor.screen} px"
       on.keydown={step(event)}
+      on.follow={cursor.go_to(@across.value_at(value.x / value.width))}
     >
       for tick in up.ticks(6) {
         <span class="level" style.bottom="{up.percent(tick)}%"><span>"{tick}"</span></span>
@@ -43,8 +44,8 @@ pub view Plot(label: Str, up: Axis, value: Int, marks: view(), labels: view()) {
       </svg>
       labels()
       <div class="cursor" style.left="{@across.percent(cursor.screen)}%">
-        <span class="dot" class.near-start={@is_near_start} style.bottom="{up.percent(value)}%">
-          <b>"{value} px"</b>
+        <span class="dot" class.near-start={@is_near_start} style.bottom="{up.percent(reading)}%">
+          <b>"{reading} px"</b>
         </span>
         <span class="handle">"{cursor.screen}"</span>
       </div>
@@ -59,19 +60,22 @@ pub view Stretch(from: Int, to: Int, children: view(), ...span) {
   <span style.left="{@left}%" style.width="{@across.percent(to) - @left}%" ...>children()</span>
 }
 
-// A box as wide as the screen axis, in which a press or a drag moves the cursor.
-pub view Scrubber(children: view(), ...div) {
+// A box in which a press or a drag moves the cursor. `on.grab` comes as the press begins, and
+// `on.follow` has to put the cursor wherever the pointer now says.
+pub view Scrubber(children: view(), on.grab: PointerEvent, on.follow: PointerEvent, ...div) {
   // Where the cursor was when the drag began.
   var dragged_from: Int? = none
 
   fn follow(pointer: PointerEvent) {
-    if @dragged_from is not none { cursor.go_to(@across.value_at(pointer.x / pointer.width)) }
+    if @dragged_from is not none { on.follow(pointer) }
   }
 
   <div
     class="scrubber"
     on.pointerdown={
-      if event.button == 0 { @dragged_from = cursor.screen }
+      if event.button != 0 { return }
+      @dragged_from = cursor.screen
+      on.grab(event)
       if not event.touch { follow(event) }  // A finger may only be scrolling the page.
     }
     on.pointermove={follow(event)}

@@ -19,7 +19,7 @@ fn card_axis() -> Axis {
 }
 
 pub view Sawtooth() {
-  <Plot label="Card width by screen width" up={@up} value={cursor.layout.card}>
+  <Plot label="Card width by screen width" up={@up} reading={cursor.layout.card}>
     view marks() {
       for band in work.bands key band.from { <Tooth band={band}/> }
     }

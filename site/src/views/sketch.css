@@ -1,4 +1,5 @@
-/* The desk is as wide as the chart below it, so the window's right edge is over the cursor. */
+/* The desk is as wide as the chart below it, so where their scales agree, the window's right edge
+   is over the cursor. */
 .desk {
   height: 16.5rem;
   margin-left: var(--gutter);

@@ -1,5 +1,7 @@
 // The page as it looks on the cursor's screen, scrolled to its last row.
 import icons { Icon }
+import page
+import ../rules/design { narrowest_possible, widest_possible }
 import ../rules/layout { Layout }
 import ../rules/rows { in_last_row, is_half_empty, row_count }
 import ../state/cursor
@@ -13,8 +15,30 @@ const wares = [
 
 live widest_card = work.survey.with_widest_card().card
 
+// How the window's edge is being held. `scale` is the drawn size of one of its pixels, and `offset`
+// is how far the pointer is to the right of it.
+data Hold { scale: F64, offset: F64 }
+
+// A press near the edge takes it where it is, and any other brings it to the pointer. The scale is
+// measured, since it isn't always the charts', and is kept, since on a phone it changes with a
+// drag.
+fn hold_at(press: PointerEvent) -> Hold {
+  window = page.rect("#sketch > .window") else panic("the sketch has a window")
+  offset = press.x - window.width
+  reach = if press.touch { 24.0 } else { 8.0 }
+  Hold {
+    scale: window.width / F64(cursor.screen),
+    offset: if offset.abs() <= reach { offset } else { 0.0 },
+  }
+}
+
+fn Hold.screen_at(self, x: F64) -> Int {
+  ((x - @offset) / @scale).round().to_int_clamped(narrowest_possible, widest_possible)
+}
+
 // The style sheet has the scale. Each length here is in the sketched screen's own pixels.
 pub view Sketch() {
+  var hold: Hold? = none
   live layout = cursor.layout
 
   <Scrubber
@@ -22,6 +46,8 @@ pub view Sketch() {
     class="desk"
     style.--widest={work.design.widest}
     style.--widest-card={@widest_card}
+    on.grab={@hold = hold_at(value)}
+    on.follow={if @hold is some(hold) { cursor.go_to(hold.screen_at(value.x)) }}
   >
     <div
       class="window"

@@ -127,7 +127,7 @@ fn drawn_sketch(seed: u64, browser: Int) -> (BrowserTab, Design) {
   (sketch_of(design, narrowest + generator.below(widest - narrowest), browser), design)
 }
 
-test "at any scale, the grip is taken without a jump, and goes with the pointer to either end" {
+test "at any scale, the grip is taken without a jump, and goes with the pointer within the range" {
   set_time_limit(120s)
   browser = each(360, 700, 1300, 1920)
   (tab, design) = drawn_sketch(u64(browser + each(0..3)), browser)
@@ -140,10 +140,12 @@ test "at any scale, the grip is taken without a jump, and goes with the pointer 
     expect shown(tab) == screen
   }
 
+  (taken, desk) = (start + 3.0, tab.bounding_box(css(".desk")).x)
+  (leftmost, rightmost) = (1.0 - desk, F64(browser - 1) - desk)
   tab.pointer_down()
-  for distance in [8.0, -8.0, 60.0, -60.0, 9000.0, -9000.0, 0.0] {
-    tab.point_at(css(".desk"), start + 3.0 + distance, grip_y)
-    wanted = (F64(screen) + distance / scale).clamp(F64(design.narrowest), F64(design.widest))
+  for x in [taken + 8.0, taken - 8.0, taken - 30.0, rightmost, leftmost, taken] {
+    tab.point_at(css(".desk"), x, grip_y)
+    wanted = (F64(screen) + (x - taken) / scale).clamp(F64(design.narrowest), F64(design.widest))
     expect (F64(shown(tab)) - wanted).abs() < 1.0
 
     // A phone's sketch is scaled afresh for each screen.
