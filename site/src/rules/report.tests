@@ -118,3 +118,16 @@ test "every short line of strict CSV has the cells that CSV gives it" {
 
 // A lone CR doesn't end a line, so all but the first of these screens could get lost.
 expect refusal("390,3,1\r412,2,5") == "Line 1: It has a line break inside it."
+
+const only_digits = "Line 1: Its first cell is only digits. Write the width as one number with no comma, or quote the name."
+const split_name = "Line 1: What's before its figures isn't one cell. Quote the whole name, and double any quotation mark in it."
+
+test "a name that's only digits is refused unless it's quoted" {
+  for line in ["1,920, 1, 5000", "1920,1080,1,500", "1920\t1080\t1\t500", "13, 390, 3, 500"] {
+    expect refusal(line) == only_digits
+  }
+}
+
+test "a name that runs past its quotes, or has a separator in it, is told to be quoted whole" {
+  for line in [`"Pixel" 7, 412, 2, 9`, "A; B, 390, 3, 4"] { expect refusal(line) == split_name }
+}

@@ -1,4 +1,5 @@
 import test_tabs { css, open_tab }
+import ./steps { enter }
 
 with test_tabs
 
@@ -44,4 +45,30 @@ test "no screen can be added to a full list" {
   tab.paste("Screens", "390, 3, 1\n".repeat(200))
   tab.click("Replace the screens")
   expect tab.is_visible("200 visits from 200 screens.") and tab.is_disabled("Add a screen")
+}
+
+test "a width with a comma in it isn't taken for a name and a width" {
+  tab = open_tab("/")
+  tab.click("Paste from analytics")
+  tab.paste("Screens", "1,920, 1, 5000")
+  tab.click("Replace the screens")
+  expect tab.texts(css("dialog .danger")) == [
+    "Line 1: Its first cell is only digits. Write the width as one number with no comma, or quote the name.",
+  ]
+
+  tab.press("escape")
+  expect tab.is_visible("10,000 visits from 14 screens.")
+}
+
+test "a name can be only digits if it's quoted, or typed in the table" {
+  tab = open_tab("/")
+  tab.click("Paste from analytics")
+  tab.paste("Screens", "\"13\", 390, 3, 500\n1920, 1, 5000\n1920x1080, 1920, 1, 5000")
+  tab.click("Replace the screens")
+  expect ["13", "1920 at 1×", "1920x1080"].map(name => tab.value("{name} width"))
+    == ["390", "1920", "1920"]
+  expect tab.texts(css("#screens tbody tr > :nth-child(5)")) == ["513 px", "164 px", "164 px"]
+
+  enter(tab, "13 name", "14")
+  expect tab.value("14 width") == "390"
 }
