@@ -1,3 +1,5 @@
+import ./design { ScreenWidth }
+
 fn refusal(text: Str) -> Text {
   _ = read_report(text) catch bad { return bad.reason }
   "none"
@@ -130,4 +132,45 @@ test "a name that's only digits is refused unless it's quoted" {
 
 test "a name that runs past its quotes, or has a separator in it, is told to be quoted whole" {
   for line in [`"Pixel" 7, 412, 2, 9`, "A; B, 390, 3, 4"] { expect refusal(line) == split_name }
+}
+
+test "a line with no name gives a screen of the width that was meant, or is refused for its digits" (
+  width: ScreenWidth,
+  height: ScreenWidth,
+  padding: Padding,
+) {
+  separator = each(",", ";", "\t") + " ".repeat(padding)
+  size = each("{width}", width.with_commas(), "{width}x{height}", "{width}{separator}{height}")
+  line = " ".repeat(padding) + [size, "2", "500"].join(separator)
+  screens = read_report(line) catch bad {
+    is_one_cell = not size.contains(separator.first_bytes(1))
+    expect if is_one_cell {
+      bad.reason.contains("A screen's width")
+    } else {
+      bad.reason == only_digits
+    }
+
+    return
+  }
+
+  expect screens.map(screen => screen.width) == [width]
+}
+
+test "if only its name is at fault, a line is told to quote that, and is read once it has" (
+  pieces: List<Piece>,
+  style: Style,
+) {
+  // Each of its marks is one of a pair.
+  name = pieces.map(piece => if piece == :mark { `"a"` } else { piece.text }).join("")
+  separator = each(",", ";", "\t")
+  visits = style.write("1,200,000", needs_quoting: separator == ",")
+  density = style.write("2,625", needs_quoting: separator == ",")
+  figures = ["", style.write("412"), density, visits].join(separator)
+
+  screens = read_report(name + figures) catch bad {
+    expect bad.reason == split_name
+    read_report(style.write(name, needs_quoting: true) + figures)
+  }
+
+  expect screens.map(it => (it.width, it.density, it.visits)) == [(412, 2625, 1_200_000)]
 }
