@@ -47,6 +47,10 @@ the closing mark are ignored. A quoted cell that's never closed refuses the whol
 does other text after the closing mark. A quoted name can hold commas, semicolons and tabs, and
 `""` stands for a mark in it. A first line with no digits is a heading, and is skipped unread.
 
+A pasted name that's only digits has to be quoted, whatever separates the cells, or the report is
+refused. It could be part of a width, as in `1,920, 1, 5000`, or a width with a height after it. A
+name that's typed in the table can be anything.
+
 ## Tiers
 
 A design has one to four tiers, numbered from the narrowest up. Each has its own minimum and maximum
@@ -228,7 +232,7 @@ and not give a wrong answer. They're tested at the largest inputs.
   sentences. Page tests read these back, and press the remedies' buttons and the one that widens
   the range.
 - Reading what's typed or pasted, and rounding a density up. report.tests reads generated lines
-  back, however they're quoted and spaced.
+  back, however they're quoted and spaced, and checks what wrong ones are told.
 - Saving, Undo and the text of a link, including those from before there were tiers or the switch.
 - That the switch reaches each part of the page that names an image, and no layout or CSS.
 - That a label on the sawtooth gives way. The style sheet estimates the labels' widths, so one can

@@ -45,7 +45,9 @@ expect refusal("") == "There are no screens here yet."
 expect refusal("390,3,1\n\n390,3") == "Line 3: It needs a width, a density and a number of visits."
 expect refusal("390,3,1\nTotal,,").starts_with("Line 2: A screen's width")
 expect refusal("390,9,1").starts_with("Line 1: A density")
-expect refusal("390,3,1,200").starts_with("Line 1: A screen's width")
+expect refusal("390,3,1,200") == extra_number
+expect refusal("Phone,3,1,200").starts_with("Line 1: A screen's width")
+expect refusal(`Pixel, "412" px, 2, 9`).starts_with("Line 1: It has text after a closing")
 expect refusal(`"390,3,1`) == "Line 1: Its quotation marks don't pair up."
 expect refusal("390,3,1\n".repeat(200)) == "none"
 expect refusal("390,3,1\n".repeat(201)) == "That's 201 screens, and the most is 200."
@@ -121,12 +123,12 @@ test "every short line of strict CSV has the cells that CSV gives it" {
 // A lone CR doesn't end a line, so all but the first of these screens could get lost.
 expect refusal("390,3,1\r412,2,5") == "Line 1: It has a line break inside it."
 
-const only_digits = "Line 1: Its first cell is only digits. Write the width as one number with no comma, or quote the name."
+const extra_number = "Line 1: It has a number too many. Write the width as one number with no comma, or quote the name."
 const split_name = "Line 1: What's before its figures isn't one cell. Quote the whole name, and double any quotation mark in it."
 
 test "a name that's only digits is refused unless it's quoted" {
   for line in ["1,920, 1, 5000", "1920,1080,1,500", "1920\t1080\t1\t500", "13, 390, 3, 500"] {
-    expect refusal(line) == only_digits
+    expect refusal(line) == extra_number
   }
 }
 
@@ -147,7 +149,7 @@ test "a line with no name gives a screen of the width that was meant, or is refu
     expect if is_one_cell {
       bad.reason.contains("A screen's width")
     } else {
-      bad.reason == only_digits
+      bad.reason == extra_number
     }
 
     return
@@ -173,4 +175,10 @@ test "if only its name is at fault, a line is told to quote that, and is read on
   }
 
   expect screens.map(it => (it.width, it.density, it.visits)) == [(412, 2625, 1_200_000)]
+}
+
+test "after a name, a width in two parts isn't taken for the rest of the name" {
+  for line in ["Monitor, 1,920, 1, 5000", "Monitor\t1920\t1080\t1\t500"] {
+    expect refusal(line) == extra_number
+  }
 }

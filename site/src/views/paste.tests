@@ -53,7 +53,7 @@ test "a width with a comma in it isn't taken for a name and a width" {
   tab.paste("Screens", "1,920, 1, 5000")
   tab.click("Replace the screens")
   expect tab.texts(css("dialog .danger")) == [
-    "Line 1: Its first cell is only digits. Write the width as one number with no comma, or quote the name.",
+    "Line 1: It has a number too many. Write the width as one number with no comma, or quote the name.",
   ]
 
   tab.press("escape")
