@@ -37,6 +37,9 @@ report is then final. Unfinished entries end there too: a wrong field, a report 
 a table's cell, which is only saved on Enter or on leaving it. If you leave it by pressing elsewhere
 in a sorted table, the rows keep their order until you let go.
 
+A double click counts as one press on a button that removes a screen or a tier, or that forgets a
+project or brings one back. Separate presses count one each.
+
 Opening a link sets your own project aside, where it stays until you bring it back or forget it.
 A link's project isn't set aside unless you've changed it.
 All tabs show the same project, and a change in one clears the others' Undo and wrong entries.

@@ -10,6 +10,7 @@ import ../rules/tally { share }
 import ../state/audience { Cell }
 import ../state/work
 import ./paste { PasteButton }
+import ./presses { is_repeat }
 import ./words { percent_text }
 
 // The last three are none for a screen that's outside the range.
@@ -149,7 +150,7 @@ view LineCell(line: Line, field: Str) {
     else => <button
       class="ghost icon small"
       aria-label="Remove {line.screen.name}"
-      on.click={audience.remove(line.position)}
+      on.click={if not is_repeat(event) { audience.remove(line.position) }}
     >
       <Icon name={icons.x}/>
     </button>

@@ -6,6 +6,7 @@ import ../state/editing
 import ../state/form
 import ../state/work
 import ./number_field { NumberField, advice }
+import ./presses { is_repeat }
 import ./words { span_text }
 
 const in_order: List<Setting> = [:start, :min_card, :max_card, :max_columns, :gap, :margin]
@@ -25,7 +26,7 @@ pub view TierFields(...div) {
         <button
           class="small ghost"
           aria-label="Remove tier {editing.position + 1}"
-          on.click={editing.remove_tier(editing.position)}
+          on.click={if not is_repeat(event) { editing.remove_tier(editing.position) }}
         >
           "Remove"
         </button>
