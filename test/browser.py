@@ -1,6 +1,7 @@
 """What the scripts beside this one share: the page's exported code, and a Chromium to try it in."""
 import http.server
 import json
+import math
 import os
 import pathlib
 import queue
@@ -31,9 +32,10 @@ def chromium_or_skip():
     return chromium
 
 
-def run(script, given, flags=(), answer=lambda path: None):
+def run(script, given, flags=(), answer=lambda path: None, zoom=1):
     """Runs `script` in Chromium as the body of an async function of `given`, and returns its result.
-    `answer` gives the content type and the bytes for any other path that the page asks for."""
+    `answer` gives the content type and the bytes for any other path that the page asks for.
+    `zoom` is the browser's own, as it's set in its menu."""
     page = f"""<!doctype html><body style="margin: 0"><script>
       (async given => {{ {script} }})({json.dumps(given)})
         .then(result => ({{ result }}), error => ({{ error: `${{error}}` }}))
@@ -61,6 +63,10 @@ def run(script, given, flags=(), answer=lambda path: None):
     with http.server.ThreadingHTTPServer(("127.0.0.1", 0), Handler) as server, \
             tempfile.TemporaryDirectory(ignore_cleanup_errors=True) as profile:
         threading.Thread(target=server.serve_forever, daemon=True).start()
+        preferences = pathlib.Path(profile, "Default", "Preferences")
+        preferences.parent.mkdir()
+        level = math.log(zoom, 1.2)
+        preferences.write_text(json.dumps({"partition": {"default_zoom_level": {"x": level}}}))
         chromium = subprocess.Popen(
             [chromium_or_skip(), "--headless", "--no-sandbox", f"--user-data-dir={profile}", *flags,
              f"http://127.0.0.1:{server.server_port}/"],

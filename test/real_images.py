@@ -106,7 +106,7 @@ def sweep(css, html, density, cards, named):
             yield f"at {screen} px, it takes {image} and not {named[screen]}"
 
 
-def visit(css, html, density, screens, named):
+def visit(css, html, screens, named, flags, zoom=1):
     """The style sheet comes late, and each screen has to fetch its named image and no other."""
     fetched = {screen: set() for screen in screens}
 
@@ -123,7 +123,7 @@ def visit(css, html, density, screens, named):
         fetched[int(asked[1])].add(width_of(path))
         return "image/svg+xml", b'<svg xmlns="http://www.w3.org/2000/svg"/>'
 
-    browser.run(VISIT, screens, flags_for(density), answer)
+    browser.run(VISIT, screens, flags, answer, zoom)
     for screen in screens:
         if fetched[screen] != {named[screen]}:
             yield f"a visit at {screen} px fetches {sorted(fetched[screen])} and not {named[screen]}"
@@ -146,7 +146,7 @@ def checks_of(number, project):
         visitors = [width for width, its_density in expected if its_density == density]
         wrong = list(sweep(css, html, density, cards, named.get(density)))
         if visitors:
-            wrong += visit(css, html, density, visitors, named[density])
+            wrong += visit(css, html, visitors, named[density], flags_for(density))
         counts = f"{len(cards)} widths, {len(visitors)} visits, {len(wrong)} wrong"
         return f"Project {number} at {density / 1000}×: {counts}", wrong
 

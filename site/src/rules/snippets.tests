@@ -4,6 +4,7 @@ import ./designs { shop, with_tier }
 import ./lineup { lineup_for }
 import ./plan { Budget, best_plans, ceiling, expected_densities, image_for }
 import ./project { Project }
+import ./report { read_report }
 import ./screens { Screen, need }
 
 const short: Design = Measures { narrowest: 800, widest: 1100 }
@@ -207,6 +208,10 @@ fn images_of(project: Project) -> List<ImageWidth> {
   survey = Survey(project.design)
   chosen = best_plans(survey, project.screens)[project.budget - 1]
   lineup_for(project.wanted_widths(), chosen, survey, project.screens).images
+}
+
+pub fn pasted(project: Project, report: Str) -> Project {
+  Project { ..project, screens: read_report(report) }
 }
 
 pub fn markup_of(project: Project) -> Text {

@@ -94,3 +94,30 @@ test "an example replaces the screens, and they can all be removed" {
   expect tab.is_visible("Add a screen, or pick an example.")
   expect tab.texts(css(".sizes b")) == ["280"]
 }
+
+fn paste(tab: BrowserTab, report: Str) {
+  tab.click("Paste from analytics")
+  tab.paste("Screens", report)
+  tab.click("Replace the screens")
+}
+
+test "a zoomed laptop gets the image that fits it exactly" {
+  (margin, width) = each((10, 1163), (16, 1172))
+  tab = open_tab("/")
+  enter(tab, "Side margins", "{margin}")
+  paste(tab, "Zoomed laptop, {width}, 1.6500000953674316, 500")
+  expect tab.texts(css(".sizes b")) == ["264", "462"]
+  expect figures(tab, 1) == ["264 px", "264 px", "0%"]
+}
+
+test "so does a tablet whose density is four thirds, also after a reload and by its link" {
+  tab = open_tab("/")
+  paste(tab, "Tablet, 498, 1.3333333730697632, 500")
+  tab.click("Use my widths")
+  tab.click("Copy link")
+  linked = open_tab("/#{(tab.copied() else "").cut('#').1 else ""}", browser: "other")
+  expect figures(tab, 1) == ["300 px", "300 px", "0%"]
+
+  tab.reload()
+  for it in [tab, linked] { expect figures(it, 1) == ["300 px", "300 px", "0%"] }
+}
