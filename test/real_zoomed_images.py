@@ -4,7 +4,9 @@ when the density was pasted just as Chromium reports it."""
 import concurrent.futures
 import functools
 import json
+import math
 import sys
+from fractions import Fraction
 
 sys.dont_write_bytecode = True
 import browser
@@ -15,6 +17,22 @@ VISITS = [
     ("Project { design: Measures { tiers: [Tier { margin: 10 }] } }", 1163, 1.5, 1.1, 264),
     ("Project {}", 1172, 1.5, 1.1, 264),
     ("Project { uses_own_widths: true }", 498, 4 / 3, 1, 300),
+]
+
+# Each is a display's scaling and a zoom.
+ZOOMS = [
+    (Fraction(scaling), Fraction(zoom)) for scaling, zoom in [
+        ("1", "2/3"), ("1", "11/10"), ("53/48", "1"), ("5/4", "2/3"), ("4/3", "1"),
+        ("3/2", "11/10"), ("7/4", "9/10"), ("7/4", "11/10"), ("3", "11/10"),
+    ]
+]
+
+# The first has two and three columns of small cards, and the second has one of the largest.
+DESIGNS = [
+    "Measures { narrowest: 360, widest: 600 }",
+    """Measures {
+      tiers: [Tier { min_card: 1500, max_card: 2000 }], has_sidebar: false, narrowest: 1900, widest: 2040,
+    }""".replace("\n", " "),
 ]
 
 
@@ -40,9 +58,40 @@ def visit(project, width, scaling, zoom, fitting):
     return project, wrong
 
 
+def sweep(design, scaling, zoom):
+    """Each width has to take the smallest image that fits. Some fit exactly, and some just miss."""
+    density = scaling * zoom
+    [layouts] = browser.evaluated(f"layouts_text(Survey({design}))")
+    cards = {screen: card for screen, _, _, card, *_ in json.loads(layouts)}
+    nearest = sorted(set(cards.values()), key=lambda card: card * density % 1)[:7]
+    images = {math.floor(card * density) + more for card in nearest for more in (0, 1)} | {10000}
+
+    own = f'own_widths: "{" ".join(map(str, images))}", uses_own_widths: true'
+    project = with_screen(f"Project {{ design: {design}, {own} }}", min(cards), scaling, zoom)
+    css, html, named = browser.evaluated(
+        f"style_sheet(Survey({design}))", f"markup_of({project})", f"named_text({project})"
+    )
+    named = dict(json.loads(named)[0][1])
+    given = {"css": css, "html": html, "screens": [*cards]}
+    found = browser.run(real_images.SWEEP, given, flags_for(scaling), zoom=zoom)
+
+    wrong = []
+    for screen, (address, _) in zip(cards, found, strict=True):
+        # The frame is a whole number of device pixels, which may be more than a pixel wider.
+        width = math.floor(math.ceil(screen * density) / density + Fraction(1, 64))
+        if width not in cards:
+            continue
+        fitting = min(image for image in images if image >= cards[width] * density)
+        taken = real_images.width_of(address)
+        if not named[width] == taken == fitting:
+            wrong.append(f"at {width} px, {fitting} fits, {named[width]} is named and {taken} taken")
+    return f"{min(cards)} to {max(cards)} px at {scaling} × {zoom}", wrong
+
+
 def main():
     browser.chromium_or_skip()
     checks = [functools.partial(visit, *case) for case in VISITS]
+    checks += [functools.partial(sweep, design, *pair) for design in DESIGNS for pair in ZOOMS]
     with concurrent.futures.ThreadPoolExecutor(3) as pool:
         results = list(pool.map(lambda check: check(), checks))
     for summary, wrong in results:

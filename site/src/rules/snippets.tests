@@ -1,8 +1,8 @@
 // The scripts in test/ check what Chromium makes of these.
-import ./design { Measures, Tier }
+import ./design { CardWidth, Measures, Tier }
 import ./designs { shop, with_tier }
 import ./lineup { lineup_for }
-import ./plan { Budget, best_plans, ceiling, expected_densities, image_for }
+import ./plan { Budget, best_plans, ceiling, expected_densities, image_for, need_on }
 import ./project { Project }
 import ./report { read_report }
 import ./screens { Screen, need }
@@ -194,6 +194,46 @@ fn expect_named_images(project: Project) {
         and image * 1000 >= card * density
     }
   }
+}
+
+// Chromium's steps of zoom, and some displays' scalings, as fractions.
+const zooms = [(1, 3), (1, 2), (2, 3), (3, 4), (4, 5), (9, 10), (1, 1), (11, 10), (5, 4), (7, 4)]
+
+const scalings = [
+  (1, 1), (53, 48), (12, 11), (5, 4), (213, 160), (4, 3), (3, 2), (30, 17), (7, 4), (16, 9), (9, 4),
+  (21, 8), (3, 1), (7, 2),
+]
+
+fn as_float(fraction: (Int, Int)) -> F32 { F32(F64(fraction.0) / F64(fraction.1)) }
+
+test "at any zoom and scaling, the smallest image that fits is the one that's named and fetched" (
+  drawn: CardWidth,
+) {
+  for zoom in zooms {
+    for scaling in scalings {
+      (over, under) = (zoom.0 * scaling.0, zoom.1 * scaling.1)
+      if not under <= 2 * over <= 10 * under { continue }
+
+      // The second card is as wide as a whole number of device pixels.
+      for card in [Int(drawn), drawn / under * under] {
+        if card < 40 { continue }
+        expect_to_fetch((card * over).ceil_div(under), card, as_float(zoom) * as_float(scaling))
+      }
+    }
+  }
+}
+
+// There are images of a pixel less and a pixel more too. Chromium compares them in 32-bit floats.
+fn expect_to_fetch(fitting: Int, card: CardWidth, density: F32) {
+  images: List<ImageWidth> = [fitting - 1, fitting, fitting + 1, 10_000]
+  tier = Tier { min_card: card, max_card: card }
+  design: Design = Measures { tiers: [tier], narrowest: 3000, widest: 3001 }
+  screens = read_report("3000, {F64(density)}, 1")
+  expect need_on(design, screens[0]) == fitting
+
+  html = markup(Survey(design), images, expected_densities(design, screens))
+  size = (html.cut_text("sizes=\"min(").1 else "").cut_text("px").0.to_float() else panic("no size")
+  expect images.first_where(image => F32(image) / F32(size) >= density) == ImageWidth(fitting)
 }
 
 // What test/real_browser.py expects to measure at each width, as JSON.
