@@ -132,7 +132,14 @@ The code is made for the range alone, which is set under "Screens to check".
   leaves no room at all is refused.
 - A last row is half empty if half or more of its places are empty.
 - A card needs an image of its width times the screen's density, rounded up, and gets the smallest
-  that's wide enough. Densities are rounded up to a thousandth.
+  that's wide enough.
+- Densities are kept to six places, and the rest is dropped. One that's within half a millionth of a
+  multiple of 0.000025 is taken for that, as 3.299999952316284 is for 3.3. A project or a link from
+  when they had three places keeps its own, such as 1.334, until you paste them again. A copy of the
+  page from then can't read the new ones.
+- A browser's density can be a little high, which would make it pass over an image that fits exactly.
+  So a card's need and the exported `sizes` both take it for a ten-thousandth of a pixel narrower.
+  That changes no need at a density of three places or fewer.
 - Waste is the pixels sent but not needed, for one card on each expected visit. It's counted for
   square images, and any other fixed shape gives the same widths and percentages.
 - The largest image covers the widest card in the range at the highest expected density, or at 1× if
@@ -153,6 +160,19 @@ The code is made for the range alone, which is set under "Screens to check".
   first example, and can be hundreds for a report with dozens of densities. At any other density, a
   card can be taken for wider than it is, by less than a pixel, and so get the next larger image.
 
+## Under zoom
+
+Paste a density just as the browser reports it, or to six places. These limits are left:
+
+- A zoomed window can be a fraction of a pixel wide, such as 1163.6 px. It gets the image for 1163,
+  so list that, and not 1164.
+- A density that's been shortened is another density. At 1.667, a card of 300 px needs 501, while a
+  browser at 1.6666666 is content with 500.
+- Where an image is within a fortieth of a pixel of fitting a card exactly, but doesn't, the
+  browser's rounding can still choose the image next to the named one. That takes a density that's
+  no simple fraction, a window that's within 1/64 px of the next whole width, or a card of over
+  900 px at over 4×.
+
 ## The rules, and what's proved
 
 These are proved for every design and every list of screens, in site/src/rules. Each is about the
@@ -161,7 +181,9 @@ saving, drawing and writing the code are only tested.
 
 The rules about images count only the expected screens that are in the range. The **top density**
 is the highest of theirs, or 1× if that's higher. A screen that's sharper than that can get a
-blurry card. Listing it doesn't help unless it's in the range.
+blurry card. Listing it doesn't help unless it's in the range. An image is **enough** for a card if
+it has a pixel for each device pixel. That's exact at a density of three places or fewer, and at any
+other it's proved to be short by 1/2000 of a pixel at most. (screens.stet)
 
 - **The widths add up.** Margins, sidebar, cards and gaps add up to the screen width, in whole
   pixels. The columns are as many as fit, and the cards as wide as fit, within their tier's limits.
@@ -220,10 +242,9 @@ proofs/sizes.stet:
 - **The exported cards are never wider** than the widest in the range, or than the maximum of the
   nearest tier in use.
 
-The model's browser has a width in whole pixels and a density in whole thousandths, and takes the
-smallest image that's enough. A real one can differ. Under zoom, its width and density may be
-neither, and it can then fetch a larger or a smaller image than the page names (see REVIEWS.md). It
-may also reuse a larger image that it has, or take a smaller one to save data.
+The model's browser has a width in whole pixels and a density in whole millionths, works exactly,
+and takes the smallest image that's enough. A real one may reuse a larger image that it has, or take
+a smaller one to save data. What it does under zoom is only tested.
 
 Working out the layouts, the warnings, the remedies and the `sizes` is proved never to crash.
 Choosing images and counting waste aren't: a count that grew too large would stop with an error,
@@ -234,7 +255,7 @@ and not give a wrong answer. They're tested at the largest inputs.
 - All that's drawn or worded: the sketch, the charts, the tables, the percentages and the warnings'
   sentences. Page tests read these back, and press the remedies' buttons and the one that widens
   the range.
-- Reading what's typed or pasted, and rounding a density up. report.tests reads generated lines
+- Reading what's typed or pasted, and rounding a density. report.tests reads generated lines
   back, however they're quoted and spaced, and checks what wrong ones are told.
 - Saving, Undo and the text of a link, including those from before there were tiers or the switch.
 - That the switch reaches each part of the page that names an image, and no layout or CSS.
@@ -245,7 +266,7 @@ and not give a wrong answer. They're tested at the largest inputs.
 - The text of the exported CSS and HTML. snippets.tests reads it back for generated designs and
   screens, and works out each width's columns, card, gap, margins and image. It also checks that
   dropping the unused tiers changes none of the text.
-- What Chromium makes of that text. No other browser is tried, and nor is browser zoom.
+- What Chromium makes of that text. No other browser is tried.
   - test/real_browser.py lays it out at every width of nine designs, with no scroll bar, with one
     of 15 px and from right to left, and compares it with the page's own answers. It also tries
     one design with a scroll bar that's forced.
@@ -253,6 +274,8 @@ and not give a wrong answer. They're tested at the largest inputs.
     some outside their ranges, at each expected density and at one other. It also opens each
     expected screen with the style sheet arriving late, and checks that only the named image is
     fetched. test/real_own_images.py does the same for two projects that use their own widths.
+  - test/real_zoomed_images.py checks the image that's named and chosen at nine zooms and scalings,
+    for small and large cards. snippets.tests imitates Chromium's rounding at over a hundred.
 
 To check it all, run `stet prove --thorough` and `stet test --thorough --scripts`.
 

@@ -104,7 +104,7 @@ def main():
     for design in DESIGNS:
         css, html, layouts = browser.evaluated(
             f"style_sheet(Survey({design}))",
-            f"markup(Survey({design}), [400], [1000])",
+            f"markup(Survey({design}), [400], [1_000_000])",
             f"layouts_text(Survey({design}))",
         )
         layouts = json.loads(layouts)

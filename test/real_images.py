@@ -16,27 +16,27 @@ PROJECTS = [
     """Project {
       design: Measures { tiers: [Tier { margin: 0, gap: 7, max_card: 233, max_columns: 6 }], widest: 1500 },
       screens: [
-        Screen { name: "", width: 393, density: 2750, visits: 5 },
-        Screen { name: "", width: 1093, density: 1500, visits: 5 },
-        Screen { name: "", width: 1367, density: 1500, visits: 5 },
+        Screen { name: "", width: 393, density: 2_750_000, visits: 5 },
+        Screen { name: "", width: 1093, density: 1_500_000, visits: 5 },
+        Screen { name: "", width: 1367, density: 1_500_000, visits: 5 },
       ],
       budget: 8,
     }""".replace("\n", " "),
     # No card in this range comes near the design's maximum.
     """Project {
       design: Measures { narrowest: 1024, widest: 1400 },
-      screens: [Screen { name: "", width: 1366, density: 2000, visits: 5 }],
+      screens: [Screen { name: "", width: 1366, density: 2_000_000, visits: 5 }],
     }""".replace("\n", " "),
-    "Project { design: shop, screens: Project {}.screens.filter(it => it.density is (1000 | 2000)) }",
+    "Project { design: shop, screens: Project {}.screens.filter(it => it.density is (1_000_000 | 2_000_000)) }",
     # The last tier's maximum is under the widest card in the range.
     """Project {
       design: Measures { ..with_tier(shop, 2, it => it.max_card = 230), narrowest: 700, widest: 1400 },
-      screens: [Screen { name: "", width: 1366, density: 2000, visits: 5 }],
+      screens: [Screen { name: "", width: 1366, density: 2_000_000, visits: 5 }],
     }""".replace("\n", " "),
 ]
 
 # A density that no project expects. It needs enough pixels, and has no image named for it.
-UNEXPECTED = 1750
+UNEXPECTED = 1_750_000
 
 # A frame has a whole number of device pixels. This rounds up, so that it's never under `screen`.
 WIDTH_FOR = """
@@ -90,7 +90,7 @@ def width_of(address):
 
 
 def flags_for(density):
-    return [f"--force-device-scale-factor={density / 1000}"]
+    return [f"--force-device-scale-factor={density / 1_000_000}"]
 
 
 def sweep(css, html, density, cards, named):
@@ -100,7 +100,7 @@ def sweep(css, html, density, cards, named):
         image, card = width_of(address), cards.get(screen, round(measured))
         if abs(measured - card) > 0.02:
             yield f"at {screen} px, the card is {measured} px and not {card}"
-        if image * 1000 < card * density:
+        if image * 1_000_000 < card * density:
             yield f"at {screen} px, a card of {card} px takes only {image}"
         if named and screen in cards and image != named[screen]:
             yield f"at {screen} px, it takes {image} and not {named[screen]}"
@@ -148,7 +148,7 @@ def checks_of(number, project):
         if visitors:
             wrong += visit(css, html, visitors, named[density], flags_for(density))
         counts = f"{len(cards)} widths, {len(visitors)} visits, {len(wrong)} wrong"
-        return f"Project {number} at {density / 1000}×: {counts}", wrong
+        return f"Project {number} at {density / 1_000_000}×: {counts}", wrong
 
     return [functools.partial(check, density) for density in [*named, UNEXPECTED]]
 

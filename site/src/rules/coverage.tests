@@ -4,7 +4,7 @@ import ./design { Measures, ScreenWidth }
 const desks: Design = Measures { narrowest: 1024, widest: 1920 }
 
 fn at(width: ScreenWidth, visits: Visits = 1) -> Screen {
-  Screen { name: "", width, density: 1000, visits }
+  Screen { name: "", width, density: 1_000_000, visits }
 }
 
 expect left_out(desks, []) is none

@@ -41,7 +41,7 @@ test "the widest has to be enough for every card in the range" {
 }
 
 test "the waste doesn't overflow with the widest image and the most visits" {
-  screen = Screen { name: "", width: 360, density: 500, visits: 100_000_000 }
+  screen = Screen { name: "", width: 360, density: 500_000, visits: 100_000_000 }
   screens = List.filled(most_screens, screen)
   lineup = lineup_for("10000", best_four, Survey(Project {}.design), screens)
   expect tally_of(lineup.images, Project {}.design, screens)?.sent() == 2_000_000_000_000_000_000

@@ -4,7 +4,7 @@ import ./chooser {
 }
 import ./design { Design }
 import ./layout { lay_out }
-import ./screens { Density, Screen, need, plain_density }
+import ./screens { Density, Screen, is_enough, need, plain_density }
 import ./survey { Survey }
 
 part proofs/plan
@@ -20,19 +20,20 @@ pub fn counted(design: Design, screens: [Screen]) -> List<Screen> {
 
 pub fn need_on(design: Design, screen: Screen) -> ImageWidth {
   require design.covers(screen.width)
-  claim (result - 1) * 1000 < lay_out(design, screen.width).card * screen.density <= result * 1000
+  spec card = lay_out(design, screen.width).card
+  claim is_enough(result, card, screen.density) and not is_enough(result - 1, card, screen.density)
 
   need(lay_out(design, screen.width).card, screen.density)
 }
 
 // The density that images have to be ready for, at every width.
 pub fn sharpest(design: Design, screens: [Screen]) -> Density {
-  claim result >= 1000
+  claim result >= 1_000_000
   claim every screen in screens {
     if design.covers(screen.width) { screen.density <= result }
   }
 
-  claim result == 1000
+  claim result == 1_000_000
     or any screen in screens { design.covers(screen.width) and screen.density == result }
 
   var found = plain_density
@@ -69,7 +70,7 @@ pub fn image_for(images: [ImageWidth], needed: Int) -> ImageWidth? {
 // pixels for any density up to this one.
 pub spec fn is_sharp(images: [ImageWidth], design: Design, top_density: Density) -> Bool {
   every screen in design.narrowest..=design.widest {
-    any image in images { image * 1000 >= lay_out(design, screen).card * top_density }
+    any image in images { is_enough(image, lay_out(design, screen).card, top_density) }
   }
 }
 
@@ -120,11 +121,11 @@ pub fn best_plans(survey: Survey, screens: [Screen]) -> List<List<ImageWidth>> {
 // The largest image that any width in the range can call for.
 pub fn ceiling(survey: Survey, screens: [Screen]) -> ImageWidth {
   claim every screen in survey.design.narrowest..=survey.design.widest {
-    lay_out(survey.design, screen).card * sharpest(survey.design, screens) <= result * 1000
+    is_enough(result, lay_out(survey.design, screen).card, sharpest(survey.design, screens))
   }
 
   claim any screen in survey.design.narrowest..=survey.design.widest {
-    lay_out(survey.design, screen).card * sharpest(survey.design, screens) > (result - 1) * 1000
+    not is_enough(result - 1, lay_out(survey.design, screen).card, sharpest(survey.design, screens))
   }
 
   need(survey.with_widest_card().card, sharpest(survey.design, screens))

@@ -38,6 +38,10 @@ pub fn from_fragment(fragment: Str) -> Project? {
 }
 
 test "a project comes back from its link" (name: Text, budget: Budget) {
-  project = Project { budget, screens: [Screen { name, width: 390, density: 2625, visits: 1 }] }
+  project = Project {
+    budget,
+    screens: [Screen { name, width: 390, density: 2_625_000, visits: 1 }],
+  }
+
   expect from_fragment(project.fragment()) == project
 }

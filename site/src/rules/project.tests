@@ -36,6 +36,20 @@ test "so does a saved project, whether it's open, set aside or a link's" {
   expect workspace.set_aside == [upgraded] and workspace.linked == upgraded
 }
 
+test "a link and a saved project from when densities were in thousandths keep theirs" {
+  text = `{"screens":[{"name":"Tablet","width":498,"density":1334,"visits":5}]}`
+  project = Project {
+    screens: [Screen { name: "Tablet", width: 498, density: 1_334_000, visits: 5 }],
+  }
+
+  expect from_fragment(link_to(text)) == project
+
+  saved = "{text[..text.size - 1]},\"set_aside\":[{text}],\"linked\":{text}}"
+  workspace = json.decode_saved<Workspace>(saved)
+  expect workspace.open.value == project
+  expect workspace.set_aside == [project] and workspace.linked == project
+}
+
 test "tiers travel in a link" {
   expect from_fragment(Project { design: shop }.fragment()) == Project { design: shop }
 }

@@ -16,14 +16,18 @@ pub fn read_width(text: Str) -> ScreenWidth {
   ScreenWidth.of(read_whole(width) else fail Unreadable.width) else fail Unreadable.width
 }
 
-// This rounds up to a thousandth, so that no card is short of pixels. Browsers report 1.1 as
-// 1.100000023841858, so what's under a millionth is dropped first.
+// This rounds down to a millionth, so that an image that fits exactly at 5/3 is still enough. But a
+// browser's 3.299999952316284 stands for 3.3, so a number that's within half a millionth of a
+// round one is taken for that. A round one is a multiple of 25 millionths, as 1.198125 is.
 pub fn read_density(text: Str) -> Density {
   plain = text.replace("×", "").replace("x", "").replace(",", ".").trim()
-  number = plain.to_float() else fail Unreadable.density
-  millionths = (number * 1_000_000.0).round()
-  thousandths = (millionths / 1000.0).ceil().to_int() else fail Unreadable.density
-  Density.of(thousandths) else fail Unreadable.density
+  exact = (plain.to_float() else fail Unreadable.density) * 1_000_000.0
+  nearest = exact.round().to_int() else fail Unreadable.density
+
+  // The slack is for a number of six places, which a float can't hold exactly either.
+  is_rounded_up = F64(nearest) > exact + 0.000_001
+  millionths = if is_rounded_up and nearest % 25 != 0 { nearest - 1 } else { nearest }
+  Density.of(millionths) else fail Unreadable.density
 }
 
 pub fn read_visits(text: Str) -> Visits {

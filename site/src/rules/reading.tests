@@ -7,7 +7,7 @@ test "widths" {
 
 test "densities" {
   for text in ["2.625", "2,625", "2.625×", " 2.625 x", "2.62500001"] {
-    expect read_density(text) == 2625
+    expect read_density(text) == 2_625_000
   }
 
   for text in ["", "0.4", "5.001", "nan", "1e400", "two"] {
@@ -34,13 +34,23 @@ test "a density with more than three places doesn't leave a card short of pixels
   expect screens.need(250, read_density("1.1041666269302368")) == 277
 }
 
-expect read_density("1.100000023841858") == 1100 and read_density("3.299999952316284") == 3300
+expect read_density("1.100000023841858") == 1_100_000
+  and read_density("3.299999952316284") == 3_300_000
 
-type Millionths = Int where 500_000 <= it <= 5_000_000
+expect read_density("1.3333333730697632") == 1_333_333
+  and read_density("1.6666666269302368") == 1_666_666
 
-test "a density is read as the lowest that's enough for the real one" (real: Millionths) {
-  density = read_density("{real / 1_000_000}.{(real % 1_000_000).zero_pad(6)}")
-  expect (density - 1) * 1000 < real <= density * 1000
+// This is 90% zoom on a display of 213 dpi, where a card of 853 px has 1022.0006 device pixels.
+expect screens.need(853, read_density("1.198124885559082")) == 1023
+
+type Billionths = Int where 500_000_000 <= it <= 5_000_000_000
+
+test "a density is read to within a millionth, and exactly if it has six places" (
+  real: Billionths,
+) {
+  text = "{real / 1_000_000_000}.{(real % 1_000_000_000).zero_pad(9)}"
+  expect (read_density(text) * 1000 - real).abs() < 1000
+  expect read_density(text[..8]) == real / 1000
 }
 
 test "a comma that marks thousands doesn't split a width in two" {

@@ -9,35 +9,35 @@ test "commas, tabs and semicolons all separate cells, and a heading is skipped" 
   report =
     "Size,Ratio,Sessions\r\n390x844, 3, 1200\r\n\r\nLaptop\t1536\t1.25\t2,500\nPixel;412;2,625;7\n"
   expect read_report(report) == [
-    Screen { name: "390 at 3×", width: 390, density: 3000, visits: 1200 },
-    Screen { name: "Laptop", width: 1536, density: 1250, visits: 2500 },
-    Screen { name: "Pixel", width: 412, density: 2625, visits: 7 },
+    Screen { name: "390 at 3×", width: 390, density: 3_000_000, visits: 1200 },
+    Screen { name: "Laptop", width: 1536, density: 1_250_000, visits: 2500 },
+    Screen { name: "Pixel", width: 412, density: 2_625_000, visits: 7 },
   ]
 }
 
 test "a quoted cell can hold a comma" {
   expect read_report(`"iPad, sideways",1180,2,"1,200"`)
-    == [Screen { name: "iPad, sideways", width: 1180, density: 2000, visits: 1200 }]
+    == [Screen { name: "iPad, sideways", width: 1180, density: 2_000_000, visits: 1200 }]
 }
 
 test "a name can have an inch mark" {
   for line in [`27" iMac, 2560, 2, 300`, "27\" iMac\t2560\t2\t300", `"27"" iMac",2560,2,300`] {
     expect read_report(line)
-      == [Screen { name: `27" iMac`, width: 2560, density: 2000, visits: 300 }]
+      == [Screen { name: `27" iMac`, width: 2560, density: 2_000_000, visits: 300 }]
   }
 }
 
 test "a quoted cell can have spaces around it" {
   expect read_report(`390, 3, "1,200"` + "\n" + `"Pixel, big" , 412, 2.625, "900"`) == [
-    Screen { name: "390 at 3×", width: 390, density: 3000, visits: 1200 },
-    Screen { name: "Pixel, big", width: 412, density: 2625, visits: 900 },
+    Screen { name: "390 at 3×", width: 390, density: 3_000_000, visits: 1200 },
+    Screen { name: "Pixel, big", width: 412, density: 2_625_000, visits: 900 },
   ]
 }
 
 test "a quoted name can hold a semicolon or a tab, whatever separates the cells" {
   for name in ["Pixel; big", "Pixel\tbig"] {
     expect read_report("\"{name}\",412,2.625,900")
-      == [Screen { name, width: 412, density: 2625, visits: 900 }]
+      == [Screen { name, width: 412, density: 2_625_000, visits: 900 }]
   }
 }
 
@@ -76,7 +76,7 @@ test "a screen reads back, however its cells are quoted and spaced" (
   styles: (Style, Style, Style, Style),
 ) {
   name = pieces.map(piece => piece.text).join("")
-  unnamed = Screen { name: "412 at 2.625×", width: 412, density: 2625, visits: 1200 }
+  unnamed = Screen { name: "412 at 2.625×", width: 412, density: 2_625_000, visits: 1200 }
 
   // Each separator comes with the characters that a cell has to be quoted to hold.
   for (separator, reserved) in [("\t", "\t"), (";", "\t;"), (",", "\t;,")] {
@@ -174,7 +174,7 @@ test "if only its name is at fault, a line is told to quote that, and is read on
     read_report(style.write(name, needs_quoting: true) + figures)
   }
 
-  expect screens.map(it => (it.width, it.density, it.visits)) == [(412, 2625, 1_200_000)]
+  expect screens.map(it => (it.width, it.density, it.visits)) == [(412, 2_625_000, 1_200_000)]
 }
 
 test "after a name, a width in two parts isn't taken for the rest of the name" {

@@ -10,12 +10,12 @@ import ./layout { Layout, lay_out }
 import ./lineup { lineup_for }
 import ./plan { Budget, best_plans, expected_densities, image_for, is_sharp, need_on, sharpest }
 import ./runs { Run, are_in_order, are_runs_of, runs_of }
-import ./screens { Density, Screen, need }
+import ./screens { Density, Screen, card_served, is_enough, need }
 import ./survey { Shape, Survey, shape_of }
 
 part proofs/sizes
 
-// This stands for `min(cap, (100vw - overhead) / columns)`.
+// This stands for `min(cap, (100vw - overhead) / columns)`, with a hair taken off the cap.
 pub data Formula { cap: Int, overhead: Int, columns: Int }
 
 // The width of everything in a row but the cards, with the margins at their least.
@@ -76,12 +76,12 @@ pub fn sizes_for(survey: Survey, images: [ImageWidth], densities: [Density]) -> 
 // The widest card that each image is enough for at each density, from the narrowest up.
 fn limits_of(images: [ImageWidth], densities: [Density]) -> List<Int> {
   claim every image in images {
-    every density in densities { result.has(image * 1000 / density) }
+    every density in densities { result.has(card_served(image, density)) }
   }
 
   claim is_sorted(result)
 
-  images.flat_map(image => densities.map(density => image * 1000 / density)).sorted()
+  images.flat_map(image => densities.map(density => card_served(image, density))).sorted()
 }
 
 fn formula_for(design: Design, layout: Layout, limits: [Int], widest_card: Int) -> Formula {

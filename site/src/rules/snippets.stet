@@ -2,7 +2,7 @@
 import ./chooser { ImageWidth }
 import ./design { Design, Tier }
 import ./runs { Run }
-import ./screens { Density }
+import ./screens { Density, trimmed_text }
 import ./sizes { Formula, card_limit, overhead, sizes_for }
 import ./survey { Band, Survey }
 
@@ -117,6 +117,6 @@ pub fn markup(survey: Survey, images: [ImageWidth], densities: [Density]) -> Tex
 
 fn size_text(design: Design, size: Run<Formula>) -> Text {
   formula = size.value
-  width = "min({formula.cap}px, (100vw - {formula.overhead}px) / {formula.columns})"
+  width = "min({trimmed_text(formula.cap)}px, (100vw - {formula.overhead}px) / {formula.columns})"
   if size.from == design.narrowest { width } else { "(min-width: {size.from}px) {width}" }
 }

@@ -27,23 +27,23 @@ test "the style sheet begins by naming its range" {
 test "a sidebar that never appears is left out" {
   survey = Survey(Measures { widest: 1023 })
   expect not style_sheet(survey).contains("sidebar")
-    and not markup(survey, [840], [1000]).contains("sidebar")
+    and not markup(survey, [840], [1_000_000]).contains("sidebar")
 }
 
 test "the markup lists the images, and the sizes from the widest screen down" {
-  expect markup(Survey(short), [180, 400], [1000]) == """
+  expect markup(Survey(short), [180, 400], [1_000_000]) == """
     <div class="shop">
       <aside class="sidebar"></aside>
       <div class="cards">
         <img alt="" loading="lazy" src="product-400.jpg" width="400" height="400"
           srcset="product-180.jpg 180w,
             product-400.jpg 400w"
-          sizes="(min-width: 1080px) min(198px, (100vw - 356px) / 4),
-            (min-width: 1024px) min(180px, (100vw - 356px) / 4),
-            (min-width: 1001px) min(198px, (100vw - 96px) / 5),
-            (min-width: 876px) min(180px, (100vw - 96px) / 5),
-            (min-width: 804px) min(198px, (100vw - 80px) / 4),
-            min(180px, (100vw - 80px) / 4)">
+          sizes="(min-width: 1080px) min(197.9999px, (100vw - 356px) / 4),
+            (min-width: 1024px) min(179.9999px, (100vw - 356px) / 4),
+            (min-width: 1001px) min(197.9999px, (100vw - 96px) / 5),
+            (min-width: 876px) min(179.9999px, (100vw - 96px) / 5),
+            (min-width: 804px) min(197.9999px, (100vw - 80px) / 4),
+            min(179.9999px, (100vw - 80px) / 4)">
       </div>
     </div>
     """
@@ -82,10 +82,10 @@ fn styled(survey: Survey, screens: [Int]) -> List<(Int, Int)> {
 }
 
 fn taken(sizes: [List<Int>], sources: [Int], screen: Int, density: Int) -> Int? {
-  size = try sizes.first_where(it => it.size == 4 or it[0] <= screen)
-  [cap, 100, rest, columns] = size[size.size - 4..] else return none
-  scaled_width = min(cap * columns, screen - rest) * density
-  sources.filter(source => source * 1000 * columns >= scaled_width).min()
+  size = try sizes.first_where(it => it.size == 5 or it[0] <= screen)
+  [cap, fraction, 100, rest, columns] = size[size.size - 5..] else return none
+  scaled_width = min((cap * 10_000 + fraction) * columns, (screen - rest) * 10_000) * density
+  sources.filter(source => source * 10_000_000_000 * columns >= scaled_width).min()
 }
 
 test "the style sheet gives each width its columns and its card" (design: Design) {
@@ -97,7 +97,7 @@ test "the style sheet gives each width its columns and its card" (design: Design
 test "a monitor that's wider than the range gets no card that's wider than its image" {
   project = Project {
     design: Measures { narrowest: 1024, widest: 1920 },
-    screens: [Screen { name: "", width: 1920, density: 1000, visits: 1 }],
+    screens: [Screen { name: "", width: 1920, density: 1_000_000, visits: 1 }],
   }
 
   expect images_of(project) == [164, 198]
@@ -191,7 +191,7 @@ fn expect_named_images(project: Project) {
   for i, (_, card) in styled(Survey(design), outside) {
     for density in expected_densities(design, screens) {
       expect taken(sizes, sources, outside[i], density) is some(image)
-        and image * 1000 >= card * density
+        and image * 1_000_000 + 500 >= card * density
     }
   }
 }
@@ -226,7 +226,7 @@ test "at any zoom and scaling, the smallest image that fits is the one that's na
 // There are images of a pixel less and a pixel more too. Chromium compares them in 32-bit floats.
 fn expect_to_fetch(fitting: Int, card: CardWidth, density: F32) {
   images: List<ImageWidth> = [fitting - 1, fitting, fitting + 1, 10_000]
-  tier = Tier { min_card: card, max_card: card }
+  tier = Tier { min_card: card, max_card: card, max_columns: 1 }
   design: Design = Measures { tiers: [tier], narrowest: 3000, widest: 3001 }
   screens = read_report("3000, {F64(density)}, 1")
   expect need_on(design, screens[0]) == fitting

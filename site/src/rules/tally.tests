@@ -4,9 +4,9 @@ const usual: Design = Measures {}
 
 // The first two need 513 and 164, and the last is outside the range.
 const three = [
-  Screen { name: "", width: 390, density: 3000, visits: 2 },
-  Screen { name: "", width: 1920, density: 1000, visits: 3 },
-  Screen { name: "", width: 3840, density: 1000, visits: 7 },
+  Screen { name: "", width: 390, density: 3_000_000, visits: 2 },
+  Screen { name: "", width: 1920, density: 1_000_000, visits: 3 },
+  Screen { name: "", width: 3840, density: 1_000_000, visits: 7 },
 ]
 
 test "waste is counted in pixels, for each visit" {
@@ -23,6 +23,7 @@ expect [200, 600, 840].map(image => visits_to(image, [200, 600, 840], usual, thr
 
 test "the most screens and visits, with the largest images, don't overflow" {
   design: Design = Measures { tiers: [Tier { min_card: 2000, max_card: 2000 }] }
-  crowd = List.filled(200, Screen { name: "", width: 2560, density: 5000, visits: 100_000_000 })
+  crowd =
+    List.filled(200, Screen { name: "", width: 2560, density: 5_000_000, visits: 100_000_000 })
   expect tally_of([10_000], design, crowd)?.sent() == 2_000_000_000_000_000_000
 }

@@ -21,8 +21,8 @@ test "the sizes allow for the expected densities" {
   tab.click("HTML")
 
   // At 3×, 573 is enough up to a card of 191 px, and at 2.625× up to one of 218.
-  expect tab.has_text(css("#code"), "(min-width: 420px) min(191px, (100vw - 48px) / 2)")
-  expect tab.has_text(css("#code"), "(min-width: 470px) min(218px, (100vw - 48px) / 2)")
+  expect tab.has_text(css("#code"), "(min-width: 420px) min(190.9999px, (100vw - 48px) / 2)")
+  expect tab.has_text(css("#code"), "(min-width: 470px) min(217.9999px, (100vw - 48px) / 2)")
 }
 
 test "the panel and the style sheet name the range" {

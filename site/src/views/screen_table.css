@@ -7,7 +7,7 @@
   text-align: right;
 
   &.name { width: 100%; min-width: 9rem; text-align: left }
-  &.visits { width: 6.5rem }
+  &.density, &.visits { width: 6.5rem }
 }
 
 .gets { color: var(--images); font-weight: 600 }

@@ -12,8 +12,12 @@ pub view SetAside() {
     for i, project in store.set_aside key i {
       <li class="alert primary">
         <span><b>"Your project was set aside."</b>" {describe(project)}"</span>
-        <button class="small" on.click={if not is_repeat(event) { sharing.bring_back(project) }}>"Bring it back"</button>
-        <button class="small ghost" on.click={if not is_repeat(event) { sharing.forget(project) }}>"Forget it"</button>
+        <button class="small" on.click={if not is_repeat(event) { sharing.bring_back(project) }}>
+          "Bring it back"
+        </button>
+        <button class="small ghost" on.click={if not is_repeat(event) { sharing.forget(project) }}>
+          "Forget it"
+        </button>
       </li>
     }
   </ul>

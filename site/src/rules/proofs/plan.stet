@@ -12,6 +12,12 @@ proof fn demands_stand_for_screens(demands: [Demand], survey: Survey, screens: [
 
   claim every images: List<ImageWidth> {
     serves(images, demands) == is_sharp(images, design, sharpest(design, screens))
+  } by {
+    prove is_sharp(images, design, sharpest(design, screens))
+      == any image in images { image >= ceiling(survey, screens) }
+    prove every screen in screens {
+      if design.covers(screen.width) { need_on(design, screen) <= ceiling(survey, screens) }
+    }
   }
 
   claim every images: List<ImageWidth> {

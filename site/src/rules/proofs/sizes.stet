@@ -40,8 +40,8 @@ proof fn nearest_is_in_force(sizes: [Run<Formula>], first: Int, formulas: [Formu
 
 // Whether the image has a pixel for each device pixel in the formula's width, fraction and all.
 spec fn looks_enough(image: Int, formula: Formula, screen: Int, density: Int) -> Bool {
-  image * 1000 >= formula.cap * density
-    or image * 1000 * formula.columns >= (screen - formula.overhead) * density
+  is_enough(image, formula.cap, density)
+    or image * 1_000_000 * formula.columns >= (screen - formula.overhead) * density
 }
 
 // A browser takes the smallest image that looks enough, or else the largest.
@@ -89,7 +89,7 @@ spec fn is_faithful(
 ) -> Bool {
   rounds_to_card(formula, layout) and every image in images {
     every density in densities {
-      image * 1000 < layout.card * density or image * 1000 >= formula.cap * density
+      not is_enough(image, layout.card, density) or is_enough(image, formula.cap, density)
     }
   }
 }
@@ -111,7 +111,7 @@ pub proof fn visitor_gets_planned_image(
   spec densities = expected_densities(design, screens)
   spec card = lay_out(design, screen).card
   spec got = fetched(sizes_for(survey, images, densities), images, screen, density)
-  claim got is some(image) and image * 1000 >= card * density
+  claim got is some(image) and is_enough(image, card, density)
   claim if densities.has(density) { got == image_for(images, need(card, density)) }
 
   spec layout = lay_out(design, screen)
@@ -158,12 +158,12 @@ pub proof fn no_screen_gets_a_blurry_card(
 
   spec sizes = sizes_for(survey, images, expected_densities(design, screens))
   spec card = styled_card(survey, screen)
-  claim fetched(sizes, images, screen, density) is some(image) and image * 1000 >= card * density
+  claim fetched(sizes, images, screen, density) is some(image) and is_enough(image, card, density)
 
   // Some image is enough, so the largest is.
   spec widest = survey.with_widest_card()
   prove card <= widest.card and widest == survey.at(widest.screen)
-  prove any image in images { image * 1000 >= widest.card * sharpest(design, screens) }
+  prove any image in images { is_enough(image, widest.card, sharpest(design, screens)) }
   prove card * density <= widest.card * sharpest(design, screens)
 
   // And one that looks enough is enough.
@@ -187,11 +187,11 @@ proof fn fetches_enough(
   density: Density,
 ) {
   require in_force(sizes, screen) == formula and is_no_narrower(formula, screen, card)
-  require is_ascending(images) and any image in images { image * 1000 >= card * density }
-  claim fetched(sizes, images, screen, density) is some(image) and image * 1000 >= card * density
+  require is_ascending(images) and any image in images { is_enough(image, card, density) }
+  claim fetched(sizes, images, screen, density) is some(image) and is_enough(image, card, density)
 
   prove every image in images {
-    if looks_enough(image, formula, screen, density) { image * 1000 >= card * density }
+    if looks_enough(image, formula, screen, density) { is_enough(image, card, density) }
   }
 }
 
@@ -206,15 +206,15 @@ proof fn fetches_by(
   require in_force(sizes, layout.screen) == formula
     and is_faithful(formula, layout, images, densities)
   require is_ascending(images) and layout.card <= 2000
-  require any image in images { image * 1000 >= layout.card * density }
+  require any image in images { is_enough(image, layout.card, density) }
 
   spec got = fetched(sizes, images, layout.screen, density)
-  claim got is some(image) and image * 1000 >= layout.card * density
+  claim got is some(image) and is_enough(image, layout.card, density)
   claim if densities.has(density) { got == image_for(images, need(layout.card, density)) }
 
   prove every image in images {
     if looks_enough(image, formula, layout.screen, density) {
-      image * 1000 >= layout.card * density
+      is_enough(image, layout.card, density)
     }
   }
 }
