@@ -1,0 +1,63 @@
+#!/usr/bin/env python3
+"""Lays the exported CSS and HTML out in Chromium under browser zoom and display scaling, where a
+window can be a fraction of a pixel wide."""
+import concurrent.futures
+import functools
+import json
+import sys
+
+sys.dont_write_bytecode = True
+import browser
+
+# Each has where the sidebar appears, a window's width in device pixels at 110% zoom, and the two
+# layouts that would be right: the sidebar's width, the columns and the card's width.
+SIDEBARS = [
+    (1000, 1100, [[260, 4, 161], [0, 5, 180]]),
+    (960, 1056, [[260, 3, 206], [0, 5, 172]]),
+]
+
+# For each window, this gives the sidebar's width, the columns, the card's width and its left edge.
+SCRIPT = """
+const { css, html, windows } = given;
+const frame = document.body.appendChild(document.createElement("iframe"));
+frame.style.cssText = "border: 0; height: 400px";
+const inner = frame.contentDocument;
+inner.write(`<!doctype html><style>body { margin: 0 } html { scrollbar-width: none } ${css}</style>${html}`);
+inner.close();
+const cards = inner.querySelector(".cards");
+for (let i = 0; i < 12; i++) cards.append(cards.firstElementChild.cloneNode());
+
+return windows.map(width => {
+  frame.style.width = `${width / devicePixelRatio}px`;
+  const boxes = [...cards.children].map(card => card.getBoundingClientRect());
+  const row = boxes.filter(box => box.top == boxes[0].top);
+  const sidebar = inner.querySelector(".sidebar").getBoundingClientRect().width;
+  return [sidebar, row.length, row[0].width, row[0].left].map(Math.round);
+});
+"""
+
+
+def measured(design, windows, scaling, zoom):
+    css, html = browser.evaluated(
+        f"style_sheet(Survey({design}))", f"markup(Survey({design}), [400], [1_000_000])"
+    )
+    flags = [f"--force-device-scale-factor={float(scaling)}"]
+    return browser.run(SCRIPT, {"css": css, "html": html, "windows": windows}, flags, zoom=zoom)
+
+
+def sidebar(appears_at, window, allowed):
+    [found] = measured(f"Measures {{ sidebar_from: {appears_at} }}", [window], 1, 1.1)
+    return f"A sidebar from {appears_at} px", [] if found[:3] in allowed else [f"it has {found}"]
+
+
+def main():
+    browser.chromium_or_skip()
+    checks = [functools.partial(sidebar, *case) for case in SIDEBARS]
+    with concurrent.futures.ThreadPoolExecutor(3) as pool:
+        results = list(pool.map(lambda check: check(), checks))
+    for summary, wrong in results:
+        print(f"{summary}: {len(wrong)} wrong", *wrong[-5:], sep="\n  ")
+    return 1 if any(wrong for _, wrong in results) else 0
+
+
+sys.exit(main())
