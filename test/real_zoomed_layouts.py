@@ -4,7 +4,9 @@ window can be a fraction of a pixel wide."""
 import concurrent.futures
 import functools
 import json
+import math
 import sys
+from fractions import Fraction
 
 sys.dont_write_bytecode = True
 import browser
@@ -16,6 +18,24 @@ SIDEBARS = [
     (960, 1056, [[260, 3, 206], [0, 5, 172]]),
 ]
 
+DESIGNS = [
+    "Measures { sidebar_from: 1000, widest: 1500 }",
+    "Measures { ..shop, widest: 1400 }",
+    # This has a breakpoint every 41 px, and no margin to spare.
+    """Measures {
+      tiers: [Tier { min_card: 40, gap: 1, margin: 0, max_columns: 40 }], sidebar_from: 1013, widest: 1700,
+    }""".replace("\n", " "),
+]
+
+# Each is a display's scaling and a zoom. At the last four, a window can be about 1/64 px short of a
+# whole width, which is as much as Chromium's media queries overlook.
+ZOOMS = [
+    (Fraction(scaling), Fraction(zoom)) for scaling, zoom in [
+        ("1", "2/3"), ("1", "9/10"), ("1", "11/10"), ("5/4", "2/3"), ("3/2", "11/10"),
+        ("213/160", "1"), ("7/4", "9/10"), ("7/4", "11/10"), ("9/4", "11/10"),
+    ]
+]
+
 # For each window, this gives the sidebar's width, the columns, the card's width and its left edge.
 SCRIPT = """
 const { css, html, windows } = given;
@@ -25,7 +45,7 @@ const inner = frame.contentDocument;
 inner.write(`<!doctype html><style>body { margin: 0 } html { scrollbar-width: none } ${css}</style>${html}`);
 inner.close();
 const cards = inner.querySelector(".cards");
-for (let i = 0; i < 12; i++) cards.append(cards.firstElementChild.cloneNode());
+for (let i = 0; i < 40; i++) cards.append(cards.firstElementChild.cloneNode());
 
 return windows.map(width => {
   frame.style.width = `${width / devicePixelRatio}px`;
@@ -50,9 +70,29 @@ def sidebar(appears_at, window, allowed):
     return f"A sidebar from {appears_at} px", [] if found[:3] in allowed else [f"it has {found}"]
 
 
+def sweep(design, scaling, zoom):
+    """Every window has to have the whole of the page's layout for its width, rounded up, or else for
+    the pixel before."""
+    [layouts] = browser.evaluated(f"layouts_text(Survey({design}))")
+    layouts = {
+        screen: [sidebar, columns, card, first_column]
+        for screen, sidebar, columns, card, _, first_column, _ in json.loads(layouts)
+    }
+    density = scaling * zoom
+    windows = range(math.ceil((min(layouts) + 1) * density), math.floor(max(layouts) * density))
+
+    wrong = []
+    for window, found in zip(windows, measured(design, [*windows], scaling, zoom), strict=True):
+        width = math.ceil(window / density)
+        if found not in (layouts[width], layouts[width - 1]):
+            wrong.append(f"at {float(window / density)} px, it has {found}")
+    return f"{len(windows)} windows up to {max(layouts)} px at {scaling} × {zoom}", wrong
+
+
 def main():
     browser.chromium_or_skip()
     checks = [functools.partial(sidebar, *case) for case in SIDEBARS]
+    checks += [functools.partial(sweep, design, *pair) for design in DESIGNS for pair in ZOOMS]
     with concurrent.futures.ThreadPoolExecutor(3) as pool:
         results = list(pool.map(lambda check: check(), checks))
     for summary, wrong in results:
