@@ -162,10 +162,13 @@ The code is made for the range alone, which is set under "Screens to check".
 
 ## Under zoom
 
-Paste a density just as the browser reports it, or to six places. These limits are left:
+A zoomed window's width can have a fraction, as 1163.6 px does. The exported code gives it the whole
+of the layout for 1163, and that width's image. Within 1/64 px of 1164, it gives it 1164's.
 
-- A zoomed window can be a fraction of a pixel wide, such as 1163.6 px. It gets the image for 1163,
-  so list that, and not 1164.
+Paste a density just as the browser reports it. These limits are left:
+
+- The page names images for whole widths, so list that window as 1163, even if its screen is
+  reported as 1164.
 - A density that's been shortened is another density. At 1.667, a card of 300 px needs 501, while a
   browser at 1.6666666 is content with 500.
 - Where an image is within a fortieth of a pixel of fitting a card exactly, but doesn't, the
@@ -276,6 +279,8 @@ and not give a wrong answer. They're tested at the largest inputs.
     fetched. test/real_own_images.py does the same for two projects that use their own widths.
   - test/real_zoomed_images.py checks the image that's named and chosen at nine zooms and scalings,
     for small and large cards. snippets.tests imitates Chromium's rounding at over a hundred.
+  - test/real_zoomed_layouts.py checks the layout in every window of three designs, at nine zooms and
+    scalings, with no scroll bar.
 
 To check it all, run `stet prove --thorough` and `stet test --thorough --scripts`.
 

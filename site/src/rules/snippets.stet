@@ -35,10 +35,12 @@ fn base_rules(design: Design, first: Band, widest_card: Int) -> Text {
     /* Made for screens of {design.narrowest} to {design.widest} px. Any other gets the nearest layout, which may not suit it. */
     .shop \{
       {variables(design, first)}
-      --room: calc(100vw + 0.01px - var(--overhead)); /* 100vw can come out a hair short. */
+      /* Under zoom, this is the whole width that the media queries take the window for. */
+      --screen: round(down, 100vw + 1px / 64, 1px);
+      --room: calc(var(--screen) + 0.01px - var(--overhead)); /* Sums can come out a hair short. */
       /* The images are made for cards of up to {widest_card}px. */
       --card: {card_width(tier, widest_card)};
-      --spare: calc(100% - var(--overhead) - var(--columns) * var(--card));
+      --spare: calc(var(--room) - (100vw - 100%) - var(--columns) * var(--card));
       display: flex;
       gap: {tier.gap}px;
       margin-inline-start: {margin_width(tier)};
@@ -83,13 +85,15 @@ fn margin_width(tier: Tier) -> Text {
 }
 
 fn fitting_width(tier: Tier) -> Text {
-  "round(down, (100% + {tier.gap}px + 0.01px) / var(--columns) - {tier.gap}px, 1px)"
+  "round(down, (100% + {tier.gap}px + 0.03px) / var(--columns) - {tier.gap}px, 1px)"
 }
 
 fn sidebar_rules(design: Design, is_always_shown: Bool = false) -> Text {
   shown = ".sidebar \{ flex: none; box-sizing: border-box; width: {design.sidebar_width}px; }"
   if is_always_shown { return shown }
-  "{shown}\n@media (width < {design.sidebar_from}px) \{ .sidebar \{ display: none; } }"
+
+  // This is the band's own query. Under zoom, `width <` can hold at the same time as `min-width`.
+  "{shown}\n@media not (min-width: {design.sidebar_from}px) \{ .sidebar \{ display: none; } }"
 }
 
 // At these densities, a browser fetches just the image that `plan.image_for` names.

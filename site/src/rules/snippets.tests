@@ -15,7 +15,7 @@ test "the style sheet has a query for each breakpoint, and one for the sidebar" 
   expect lines.filter(line => line.starts_with("@media")) == [
     "@media (min-width: 876px) \{ .shop \{ --columns: 5; --overhead: 96px; } }",
     "@media (min-width: 1024px) \{ .shop \{ --columns: 4; --overhead: 356px; } }",
-    "@media (width < 1024px) \{ .sidebar \{ display: none; } }",
+    "@media not (min-width: 1024px) \{ .sidebar \{ display: none; } }",
   ]
 }
 
@@ -113,7 +113,7 @@ test "the style sheet gives each width the gap and margins of the nearest in the
     tier = design.tier_at(screen.clamp(design.narrowest, design.widest))
     expect declared(css, "gap: ", screen) == [Int(tier.gap)]
     expect declared(css, "margin-inline-start: ", screen) == [0, tier.margin, 2, 1]
-    expect declared(css, "--fit: ", screen) == [100, tier.gap, 0, 1, tier.gap, 1]
+    expect declared(css, "--fit: ", screen) == [100, tier.gap, 0, 3, tier.gap, 1]
   }
 }
 
