@@ -7,13 +7,6 @@ no server. It's written in Stet, whose pages are experimental, and has only been
     stet run --watch    # serves it at http://127.0.0.1:8080
     stet release        # writes the site to site/dist, to be served at the top of a host
 
-## An open question
-
-What should "Use my widths" do if even the widest of yours is too narrow for some card? Its ticket
-doesn't list that among the reasons to fall back, but SPEC.md says that no card is assigned an image
-smaller than it needs. The page keeps to SPEC.md: it says how wide an image is needed, and uses the
-chosen widths.
-
 ## Using it
 
 1. Enter the card widths, the gap, the margins and the sidebar. Add tiers to give phones, tablets

@@ -1,5 +1,8 @@
 # Reviews
 
+The three bugs below have since been fixed, and so have the comma in a pasted width and the double
+click. The owner has left the other points as they are.
+
 ## 2027-01-09, at daf6555
 
 I tried the released page in Chromium 156:
