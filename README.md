@@ -130,8 +130,8 @@ The code is made for the range alone, which is set under "Screens to check".
   multiple of 0.000025 is taken for that, as 3.299999952316284 is for 3.3. A project or a link from
   when they had three places keeps its own, such as 1.334, until you paste them again. A copy of the
   page from then can't read the new ones.
-- A browser's density can be a little high, which would make it pass over an image that fits exactly.
-  So a card's need and the exported `sizes` both take it for a ten-thousandth of a pixel narrower.
+- A browser's density can be a little high, so that it would pass over an image that fits exactly.
+  So both a card's need and the exported `sizes` take the card to be 0.0001 px narrower than it is.
   That changes no need at a density of three places or fewer.
 - Waste is the pixels sent but not needed, for one card on each expected visit. It's counted for
   square images, and any other fixed shape gives the same widths and percentages.
@@ -177,9 +177,9 @@ saving, drawing and writing the code are only tested.
 
 The rules about images count only the expected screens that are in the range. The **top density**
 is the highest of theirs, or 1× if that's higher. A screen that's sharper than that can get a
-blurry card. Listing it doesn't help unless it's in the range. An image is **enough** for a card if
-it has a pixel for each device pixel. That's exact at a density of three places or fewer, and at any
-other it's proved to be short by 1/2000 of a pixel at most. (screens.stet)
+blurry card. Listing it doesn't help unless it's in the range. A card counts as sharp if its image
+has a pixel for each device pixel. That's exact at a density of three places or fewer. At any other,
+the image may be short by 1/2000 of a pixel, and no more. (screens.stet)
 
 - **The widths add up.** Margins, sidebar, cards and gaps add up to the screen width, in whole
   pixels. The columns are as many as fit, and the cards as wide as fit, within their tier's limits.
@@ -253,7 +253,9 @@ and not give a wrong answer. They're tested at the largest inputs.
   the range.
 - Reading what's typed or pasted, and rounding a density. report.tests reads generated lines
   back, however they're quoted and spaced, and checks what wrong ones are told.
-- Saving, Undo and the text of a link, including those from before there were tiers or the switch.
+- Dragging the sketch at any scale, and that a double click removes one thing.
+- Saving, Undo and the text of a link, including those from before there were tiers, the switch or
+  densities of six places.
 - That the switch reaches each part of the page that names an image, and no layout or CSS.
 - That a label on the sawtooth gives way. The style sheet estimates the labels' widths, so one can
   go a few pixels early. sawtooth.tests measures them in Chromium.
@@ -272,8 +274,8 @@ and not give a wrong answer. They're tested at the largest inputs.
     fetched. test/real_own_images.py does the same for two projects that use their own widths.
   - test/real_zoomed_images.py checks the image that's named and chosen at nine zooms and scalings,
     for small and large cards. snippets.tests imitates Chromium's rounding at over a hundred.
-  - test/real_zoomed_layouts.py checks the layout in every window of three designs, at nine zooms and
-    scalings, with no scroll bar.
+  - test/real_zoomed_layouts.py checks the layout in every window of three designs, at nine zooms
+    and scalings, with no scroll bar.
 
 To check it all, run `stet prove --thorough` and `stet test --thorough --scripts`.
 
