@@ -169,6 +169,18 @@ Paste a density just as the browser reports it. These limits are left:
   no simple fraction, a window that's within 1/64 px of the next whole width, or a card of over
   900 px at over 4×.
 
+## Known limits
+
+- The Screen field takes only a bare number, and ignores text such as `768px` without saying so.
+- Undo of a wrong entry also takes back the change before it.
+- Start over asks nothing before it replaces your project.
+- Two projects that are set aside can look alike, since their descriptions leave out the products,
+  margins, sidebar, range and your own widths.
+- A space splits one of your widths, so `1 200` is read as 1 and 200.
+- The waste is for windows exactly as wide as the listed screens. A window that's a pixel wider can
+  get a much larger image, which only the image chart shows.
+- Cards can be unusable outside the range, and the page only warns of that for a listed screen.
+
 ## The rules, and what's proved
 
 These are proved for every design and every list of screens, in site/src/rules. Each is about the
