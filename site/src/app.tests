@@ -1,16 +1,19 @@
 import test_tabs { css, open_tab }
 import ./rules/designs { busiest, shop }
-import ./views/steps { choose_tier, open_design }
+import ./views/steps { Results, choose_tier, open_design, results }
 
 with test_tabs
 
 test "the outline sums up the results" {
   tab = open_tab("/")
-  expect tab.texts(css("nav a"))[..3]
-    == ["4 warnings", "11 breakpoints", "Images at 210, 370, 573, 840 waste 20.6%"]
+  expect results(tab) == Results {
+    warnings: "4 warnings",
+    breakpoints: "11 breakpoints",
+    images: "Images at 210, 370, 573, 840 waste 20.6%",
+  }
 
   tab.type("Widest", "400")
-  expect tab.texts(css("nav a"))[..2] == ["1 warning", "1 breakpoint"]
+  expect results(tab).warnings == "1 warning" and results(tab).breakpoints == "1 breakpoint"
 }
 
 test "the page fits a small phone, with the most columns and images" {

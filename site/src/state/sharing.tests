@@ -3,30 +3,29 @@ import test_tabs { css, open_tab }
 import ../rules/design { Measures, Spacing, Tier }
 import ../rules/designs { shop }
 import ../rules/project { Project }
+import ../views/steps { copied_address }
 
 with test_tabs
 
 // The address of a design whose gap is 4.
-fn copied_address() -> Text {
+fn sent_address() -> Text {
   tab = open_tab("/", browser: "sender")
   tab.type("Gap", "4")
   tab.click("Mostly phones")
-  tab.click("Copy link")
-  (_, fragment) = (tab.copied() else "").cut('#')
-  "/#{fragment else ""}"
+  copied_address(tab)
 }
 
 test "a link opens the same project elsewhere, and Undo brings back one's own" {
   tab = open_tab("/")
   tab.type("Gap", "30")
-  tab.visit(copied_address())
+  tab.visit(sent_address())
   expect tab.value("Gap") == "4" and tab.is_visible("10,000 visits from 11 screens.")
   tab.click("Undo")
   expect tab.value("Gap") == "30" and not tab.is_visible("Bring it back")
 }
 
 test "a reload after opening a link keeps the changes made since" {
-  tab = open_tab(copied_address())
+  tab = open_tab(sent_address())
   expect tab.value("Gap") == "4"
   tab.type("Gap", "6")
   tab.reload()
@@ -34,7 +33,7 @@ test "a reload after opening a link keeps the changes made since" {
 }
 
 test "a link that's cut short changes nothing" {
-  tab = open_tab(copied_address().first_bytes(90))
+  tab = open_tab(sent_address().first_bytes(90))
   expect tab.value("Gap") == "16"
     and tab.is_visible("That link is damaged, so nothing was changed.")
 }
@@ -43,7 +42,7 @@ test "one's own project is still there after a link's tab has been closed" {
   own = open_tab("/")
   own.type("Gap", "30")
   own.press("tab")
-  open_tab(copied_address()).close()
+  open_tab(sent_address()).close()
 
   own.reload()
   expect own.value("Gap") == "4"
@@ -54,7 +53,7 @@ test "one's own project is still there after a link's tab has been closed" {
 test "bringing a project back sets aside the changes to a link's, and Undo takes back a Forget" {
   tab = open_tab("/")
   tab.type("Gap", "30")
-  tab.visit(copied_address())
+  tab.visit(sent_address())
   expect tab.texts(css(".set-aside span"))
     == ["Your project was set aside. It has cards of 156–280 px, a gap of 30 px and 14 screens."]
 
@@ -74,7 +73,7 @@ test "bringing a project back sets aside the changes to a link's, and Undo takes
 test "a project with tiers is set aside with them all" {
   tab = open_tab("/#{Project { design: shop }.fragment()}")
   tab.type("Gap", "6")
-  tab.visit(copied_address())
+  tab.visit(sent_address())
   expect tab.count(css(".tier")) == 1
   expect tab.has_text(
     css(".set-aside"),

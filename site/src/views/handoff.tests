@@ -1,5 +1,5 @@
 import test_tabs { BrowserTab, css, open_tab, role }
-import ./steps { enter }
+import ./steps { enter, paste }
 
 with test_tabs
 
@@ -138,9 +138,7 @@ test "a note says why the code has no sidebar, for as long as that's switched on
 
 test "the warning and its button cope with the most screens and visits, at both limits" {
   tab = open_tab("/")
-  tab.click("Paste from analytics")
-  tab.paste("Screens", (`1" watch, 200, 5, "100,000,000"` + "\n7680, 5, 100000000\n").repeat(100))
-  tab.click("Replace the screens")
+  paste(tab, (`1" watch, 200, 5, "100,000,000"` + "\n7680, 5, 100000000\n").repeat(100))
   expect warnings(tab) == [
     "The code leaves out 200 screens that you expect, with 20,000,000,000 of 20,000,000,000 visits.",
   ]

@@ -1,9 +1,9 @@
-// "Use my widths", across the whole page. The figures here come from its ticket.
+// "Use my widths", across the whole page.
 import test_tabs { BrowserTab, css, open_tab }
 import ../rules/designs { shop }
 import ../rules/lineup { hundreds }
 import ../rules/project { link_to, old_shop_text, old_text }
-import ./steps { enter, open_design }
+import ./steps { Figures, copied_address, enter, figures, open_design, results }
 
 with test_tabs
 
@@ -30,24 +30,20 @@ fn images(tab: BrowserTab) -> List<Text> {
   pictured
 }
 
-fn summary(tab: BrowserTab) -> Text { tab.texts(css("nav a"))[2] }
-
-fn needs_and_gets(tab: BrowserTab, row: Int) -> List<Text> {
-  tab.texts(css("#screens tbody tr:nth-child({row}) > :is(:nth-child(5), :nth-child(6))"))
-}
-
 test "one's own widths take the place of the chosen ones" {
   tab = open_tab("/")
   expect not tab.is_checked(switch)
 
   tab.click(switch)
-  expect summary(tab) == "Your images at 300, 600, 900 waste 46.4%"
+  expect results(tab).images == "Your images at 300, 600, 900 waste 46.4%"
   expect tab.texts(css("#images hgroup > *"))
     == ["Your images are 300, 600, 900 px", "46.4% of the pixels sent are wasted with your widths."]
   expect images(tab) == ["300", "600", "900"]
   expect tab.texts(css(".sizes small")) == ["31.0%", "69.0%", "0%"]
-  expect needs_and_gets(tab, 5) == ["513 px", "600 px"]   // The iPhone 14.
-  expect needs_and_gets(tab, 10) == ["163 px", "300 px"]  // The small laptop.
+
+  // The iPhone 14 and the small laptop.
+  expect figures(tab, 5) == Figures { needs: "513 px", gets: "600 px", wasted: "26.9%" }
+  expect figures(tab, 10) == Figures { needs: "163 px", gets: "300 px", wasted: "70.5%" }
   expect tab.texts(css("#comparison"))
     == ["Yours waste 46.4%. The chosen widths send 32.5% fewer pixels."]
 }
@@ -83,17 +79,16 @@ test "they follow the field, and are the same after a reload, in another tab and
   tab = switched_on()
   beside = open_tab("/")
   tab.type(field, "1000, 200 600px, 400, 600")
-  tab.click("Copy link")
-  (_, fragment) = (tab.copied() else "").cut('#')
+  address = copied_address(tab)
   tab.reload()
 
-  for it in [tab, beside, open_tab("/#{fragment else ""}", browser: "other")] {
+  for it in [tab, beside, open_tab(address, browser: "other")] {
     expect it.is_checked(switch) and images(it) == ["200", "400", "600", "1000"]
     expect it.texts(css(".sizes small")) == ["20.0%", "39.0%", "41.0%", "0%"]
-    expect summary(it) == "Your images at 200, 400, 600, 1000 waste 32.1%"
+    expect results(it).images == "Your images at 200, 400, 600, 1000 waste 32.1%"
 
     // The Full HD monitor, the iPad and the Pixel.
-    expect [13, 8, 6].map(row => needs_and_gets(it, row)[1]) == ["200 px", "400 px", "600 px"]
+    expect [13, 8, 6].map(row => figures(it, row).gets) == ["200 px", "400 px", "600 px"]
   }
 }
 
@@ -115,8 +110,10 @@ test "a bar is still about the chosen widths, and doesn't limit one's own" {
 test "they stay as the design changes" {
   tab = switched_on()
   enter(tab, "Gap", "24")
-  expect summary(tab) == "Your images at 300, 600, 900 waste 35.3%"
-  expect needs_and_gets(tab, 3) == ["840 px", "900 px"]  // The Galaxy S.
+  expect results(tab).images == "Your images at 300, 600, 900 waste 35.3%"
+
+  // The Galaxy S.
+  expect figures(tab, 3) == Figures { needs: "840 px", gets: "900 px", wasted: "12.9%" }
 }
 
 test "they serve a design with tiers, and change neither its layouts nor its CSS" {
@@ -124,9 +121,11 @@ test "they serve a design with tiers, and change neither its layouts nor its CSS
   before = (code(tab, "CSS"), tab.texts(css(".stage, #warnings, #breakpoints")))
   tab.type(field, "250, 350, 550, 600, 1000")
   tab.click(switch)
-  expect summary(tab) == "Your images at 250, 350, 550, 600, 1000 waste 12.7%"
-  expect needs_and_gets(tab, 7) == ["597 px", "600 px"]   // The iPhone Pro Max.
-  expect needs_and_gets(tab, 13) == ["239 px", "250 px"]  // The Full HD monitor.
+  expect results(tab).images == "Your images at 250, 350, 550, 600, 1000 waste 12.7%"
+
+  // The iPhone Pro Max and the Full HD monitor.
+  expect figures(tab, 7) == Figures { needs: "597 px", gets: "600 px", wasted: "1.0%" }
+  expect figures(tab, 13) == Figures { needs: "239 px", gets: "250 px", wasted: "8.6%" }
   expect (code(tab, "CSS"), tab.texts(css(".stage, #warnings, #breakpoints"))) == before
 }
 
@@ -152,7 +151,7 @@ test "widths that can't be used give way to the chosen ones, and the page says w
     tab.type(field, typed)
     expect notices(tab) == [notice_that(reason)]
     expect tab.is_checked(switch) and images(tab) == ["210", "370", "573", "840"]
-    expect summary(tab) == "Images at 210, 370, 573, 840 waste 20.6%"
+    expect results(tab).images == "Images at 210, 370, 573, 840 waste 20.6%"
   }
 
   tab.type(field, hundreds(16))
@@ -172,9 +171,9 @@ test "on a phone, up to 16 are pictured in proportion, with their figures apart"
   expect pictures.map(width => (16.0 * width / pictures[count - 1]).round())
     == List.filled_by(count - 1, i => F64(i + 1)) + [16.0]
 
-  figures = tab.bounding_boxes(css(".sizes b"))
+  labels = tab.bounding_boxes(css(".sizes b"))
   for i in 1..count {
-    (before, next) = (figures[i - 1], figures[i])
+    (before, next) = (labels[i - 1], labels[i])
     expect next.x >= before.x + before.width + 4.0 or next.y >= before.y + before.height
   }
 }
@@ -212,6 +211,6 @@ test "an older link or save opens with the switch off, and the same images" {
   saved.reload()
 
   for tab in [linked, saved] {
-    expect not tab.is_checked(switch) and summary(tab) == expected
+    expect not tab.is_checked(switch) and results(tab).images == expected
   }
 }

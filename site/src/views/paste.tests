@@ -1,13 +1,11 @@
 import test_tabs { css, open_tab }
-import ./steps { enter }
+import ./steps { column, enter, paste }
 
 with test_tabs
 
 test "a pasted report replaces the screens, and can be undone" {
   tab = open_tab("/")
-  tab.click("Paste from analytics")
-  tab.paste("Screens", "390, 3, 50\nMonitor, 1920, 1, 25")
-  tab.click("Replace the screens")
+  paste(tab, "390, 3, 50\nMonitor, 1920, 1, 25")
   expect tab.is_visible("75 visits from 2 screens.") and tab.value("Monitor width") == "1920"
   expect tab.texts(css(".sizes b")) == ["164", "513", "840"]
 
@@ -17,9 +15,7 @@ test "a pasted report replaces the screens, and can be undone" {
 
 test "a bad line changes nothing, and the text is kept to be mended" {
   tab = open_tab("/")
-  tab.click("Paste from analytics")
-  tab.paste("Screens", "390, 3, 50\n1920, 1")
-  tab.click("Replace the screens")
+  paste(tab, "390, 3, 50\n1920, 1")
   expect tab.is_visible("Line 2: It needs a width, a density and a number of visits.")
 
   tab.press("escape")
@@ -30,9 +26,7 @@ test "a bad line changes nothing, and the text is kept to be mended" {
 
 test "a quoted cell that's never closed refuses the whole report" {
   tab = open_tab("/")
-  tab.click("Paste from analytics")
-  tab.paste("Screens", "390, 3, 100\n\"Pixel, 412, 2.625, 900")
-  tab.click("Replace the screens")
+  paste(tab, "390, 3, 100\n\"Pixel, 412, 2.625, 900")
   expect tab.is_visible("Line 2: Its quotation marks don't pair up.")
 
   tab.press("escape")
@@ -41,17 +35,13 @@ test "a quoted cell that's never closed refuses the whole report" {
 
 test "no screen can be added to a full list" {
   tab = open_tab("/")
-  tab.click("Paste from analytics")
-  tab.paste("Screens", "390, 3, 1\n".repeat(200))
-  tab.click("Replace the screens")
+  paste(tab, "390, 3, 1\n".repeat(200))
   expect tab.is_visible("200 visits from 200 screens.") and tab.is_disabled("Add a screen")
 }
 
 test "a width with a comma in it isn't taken for a name and a width" {
   tab = open_tab("/")
-  tab.click("Paste from analytics")
-  tab.paste("Screens", "1,920, 1, 5000")
-  tab.click("Replace the screens")
+  paste(tab, "1,920, 1, 5000")
   expect tab.texts(css("dialog .danger")) == [
     "Line 1: It has a number too many. Write the width as one number with no comma, or quote the name.",
   ]
@@ -62,12 +52,10 @@ test "a width with a comma in it isn't taken for a name and a width" {
 
 test "a name can be only digits if it's quoted, or typed in the table" {
   tab = open_tab("/")
-  tab.click("Paste from analytics")
-  tab.paste("Screens", "\"13\", 390, 3, 500\n1920, 1, 5000\n1920x1080, 1920, 1, 5000")
-  tab.click("Replace the screens")
+  paste(tab, "\"13\", 390, 3, 500\n1920, 1, 5000\n1920x1080, 1920, 1, 5000")
   expect ["13", "1920 at 1×", "1920x1080"].map(name => tab.value("{name} width"))
     == ["390", "1920", "1920"]
-  expect tab.texts(css("#screens tbody tr > :nth-child(5)")) == ["513 px", "164 px", "164 px"]
+  expect column(tab, "Needs") == ["513 px", "164 px", "164 px"]
 
   enter(tab, "13 name", "14")
   expect tab.value("14 width") == "390"

@@ -21,3 +21,42 @@ pub fn tier_measures(tab: BrowserTab) -> List<Text> {
     label => tab.value(label)
   )
 }
+
+pub fn paste(tab: BrowserTab, report: Str) {
+  tab.click("Paste from analytics")
+  tab.paste("Screens", report)
+  tab.click("Replace the screens")
+}
+
+// Presses "Copy link", and returns the link as an address that a tab can open.
+pub fn copied_address(tab: BrowserTab) -> Text {
+  tab.click("Copy link")
+  (_, fragment) = (tab.copied() else panic("the link was copied")).cut('#')
+  "/#{fragment else panic("a link has a fragment")}"
+}
+
+// The links at the top of the page that sum up its answers.
+pub data Results { warnings: Text, breakpoints: Text, images: Text }
+
+pub fn results(tab: BrowserTab) -> Results {
+  [warnings, breakpoints, images, ..] = tab.texts(css("nav a")) else panic("the results are shown")
+  Results { warnings, breakpoints, images }
+}
+
+// The cells under this heading in the table of expected screens.
+pub fn column(tab: BrowserTab, heading: Str) -> List<Text> {
+  position = tab.texts(css("#screens thead th")).find(heading) else panic("no such heading")
+  tab.texts(css("#screens tbody tr > :nth-child({position + 1})"))
+}
+
+// What that table says of a screen.
+pub data Figures { needs: Text, gets: Text, wasted: Text }
+
+// The rows are counted from 1.
+pub fn figures(tab: BrowserTab, row: Int) -> Figures {
+  Figures {
+    needs: column(tab, "Needs")[row - 1],
+    gets: column(tab, "Gets")[row - 1],
+    wasted: column(tab, "Wasted")[row - 1],
+  }
+}

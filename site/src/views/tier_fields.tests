@@ -1,19 +1,19 @@
 import test_tabs { BrowserTab, css, open_tab }
 import ../rules/design { Measures }
 import ../rules/designs { shop, with_tier }
-import ./steps { choose_tier, enter, go_to, open_design, tier_measures }
+import ./steps {
+  Results, choose_tier, copied_address, enter, go_to, open_design, results, tier_measures,
+}
 
 with test_tabs
 
 fn tier_buttons(tab: BrowserTab) -> List<Text> { tab.texts(css(".tier")) }
 
-fn outline(tab: BrowserTab) -> List<Text> { tab.texts(css("nav a"))[..3] }
-
-const shop_outline: List<Text> = [
-  "4 warnings",
-  "11 breakpoints",
-  "Images at 344, 537, 597, 903 waste 13.9%",
-]
+const shop_results = Results {
+  warnings: "4 warnings",
+  breakpoints: "11 breakpoints",
+  images: "Images at 344, 537, 597, 903 waste 13.9%",
+}
 
 test "each tier has its own fields, and only a later one has a start" {
   tab = open_design(shop)
@@ -51,7 +51,7 @@ test "a tier that's past the range is unused, until widening would bring it in" 
   tab = open_design(shop)
   enter(tab, "Widest", "1200")
   expect tier_buttons(tab) == ["Tier 1 from 200", "Tier 2 from 768", "Tier 3 unused"]
-  expect outline(tab)[1] == "6 breakpoints"
+  expect results(tab).breakpoints == "6 breakpoints"
   expect tab.texts(css(".sizes b")) == ["342", "537", "597", "813"]
   expect tab.texts(css("#left-out button")) == ["Widen the range to 320–2560 px"]
 
@@ -93,7 +93,7 @@ test "a wrong entry names its tier from any tier, and the page goes on showing t
   enter(tab, label, text)
   for looking_at in [1, 2, 3, tier] {
     choose_tier(tab, looking_at)
-    expect tab.texts(css(".conflict b")) == [message] and outline(tab) == shop_outline
+    expect tab.texts(css(".conflict b")) == [message] and results(tab) == shop_results
   }
 
   expect tab.value(label) == text
@@ -119,8 +119,12 @@ test "a tier is added at the sketch's width, changes only the breakpoints, and i
   tab.click("Add a tier")
   expect tab.texts(css("#editing h3")) == ["Editing tier 2, 1600–7680 px"]
   expect tier_measures(tab) == ["156", "280", "10", "16", "16"]
-  expect outline(tab)
-    == ["4 warnings", "12 breakpoints", "Images at 210, 370, 573, 840 waste 20.6%"]
+  expect results(tab) == Results {
+    warnings: "4 warnings",
+    breakpoints: "12 breakpoints",
+    images: "Images at 210, 370, 573, 840 waste 20.6%",
+  }
+
   expect tab.texts(css("#warnings li")) == warnings
   expect tab.texts(css("#breakpoints tbody td")).chunks(5).map(row => row[..3].join(" | "))[8..10]
     == ["1496–1599 px | Gains a column | 7", "1600–1667 px | Tier 2 starts | 7"]
@@ -128,7 +132,7 @@ test "a tier is added at the sketch's width, changes only the breakpoints, and i
   tab.click("Add a tier")
   expect tab.has_text(css(".toasts"), "Tier 2 already starts at 1600 px.")
   tab.click("Undo")
-  expect outline(tab)[1] == "11 breakpoints" and tab.is_disabled("Undo")
+  expect results(tab).breakpoints == "11 breakpoints" and tab.is_disabled("Undo")
   expect tab.texts(css("#editing h3")) == ["Editing tier 1, 200–7680 px"]
 }
 
@@ -157,13 +161,11 @@ test "the shop can be entered by hand, and comes back after a reload and from it
   tab.reload()
   expect_shop(tab)
 
-  tab.click("Copy link")
-  (_, fragment) = (tab.copied() else "").cut('#')
-  expect_shop(open_tab("/#{fragment else ""}", browser: "other"))
+  expect_shop(open_tab(copied_address(tab), browser: "other"))
 }
 
 fn expect_shop(tab: BrowserTab) {
-  expect outline(tab) == shop_outline
+  expect results(tab) == shop_results
   expect tab.has_text(css("#ceiling"), "That's 301 px, on a screen of 1315 px")
   for (screen, sum) in [
     (320, "12 margin + 2 × 144 card + 1 × 8 gap + 12 margin"),
@@ -190,14 +192,14 @@ test "a removed tier's widths go to the one before, and one Undo brings it back"
   tab = open_design(shop)
   choose_tier(tab, 2)
   tab.click("Remove tier 2")
-  expect outline(tab)[1] == "8 breakpoints" and tab.is_focused(css(".tier-fields"))
+  expect results(tab).breakpoints == "8 breakpoints" and tab.is_focused(css(".tier-fields"))
   go_to(tab, 1024)
   expect tab.texts(css(".sum"))
     == ["12 margin + 260 sidebar + 4 × 177 card + 4 × 8 gap + 12 margin = 1024 px"]
 
   tab.click("Undo")
   choose_tier(tab, 2)
-  expect outline(tab) == shop_outline and tier_measures(tab) == ["200", "300", "4", "16", "24"]
+  expect results(tab) == shop_results and tier_measures(tab) == ["200", "300", "4", "16", "24"]
 }
 
 test "a tier stays if the one before would have no room in its widths" {
