@@ -182,3 +182,17 @@ test "after a name, a width in two parts isn't taken for the rest of the name" {
     expect refusal(line) == extra_number
   }
 }
+
+test "a name of digits is refused before a bad figure is" {
+  expect refusal(each("007, 390, 3, 5", "13, 390, 9, 5")) == extra_number
+}
+
+test "a name can be a number with a point, or digits that are quoted after a space" {
+  expect read_report("7.5, 390, 3, 5")[0].name == "7.5"
+  expect read_report(` "13" , 390, 3, 5`)[0].name == "13"
+}
+
+test "a heading and an empty line count toward a refused line's number" {
+  expect refusal("Name,Width,Ratio,Visits\n\n390, 3, 5\nDesk, big, 1920, 1, 5")
+    == split_name.replace("Line 1", "Line 4")
+}

@@ -1,5 +1,5 @@
 import test_tabs { css, open_tab }
-import ./steps { go_to }
+import ./steps { go_to, paste, results }
 
 with test_tabs
 
@@ -45,4 +45,15 @@ test "a density that leaves the range gives way to the sharpest that's left" {
   tab.click("2.625×")
   tab.type("Narrowest", "800")
   expect tab.texts(css(".image-chart [aria-pressed=true]")) == ["2×"]
+}
+
+test "the chart shows the waste at a width that isn't listed, which the total leaves out" {
+  tab = open_tab("/")
+  paste(tab, "1707, 1.5, 500\n390, 3, 500")
+  expect results(tab).images == "Images at 240, 513, 840 waste 0%"
+
+  tab.click("1.5×")
+  go_to(tab, 1708)
+  expect tab.texts(css("#image-readout"))
+    == ["At 1708 px and 1.5×, a card needs 242 px and gets 513"]
 }

@@ -214,3 +214,25 @@ test "an older link or save opens with the switch off, and the same images" {
     expect not tab.is_checked(switch) and results(tab).images == expected
   }
 }
+
+test "too many widths to use are still compared, and the notice counts them even if they're narrow" {
+  tab = switched_on()
+  for (typed, verdict) in [
+    (hundreds(17), "Yours waste 23.1%. The chosen widths send 3.2% fewer pixels."),
+    (
+      List.filled_by(17, i => "{10 * (i + 1)}").join(", "),
+      "Some cards would be blurry. The widest needs 840 px at 3×, and none of yours is that wide.",
+    ),
+  ] {
+    tab.type(field, typed)
+    expect notices(tab) == [notice_that("There are 17 different ones, and the most is 16.")]
+    expect images(tab) == ["210", "370", "573", "840"]
+    expect tab.texts(css("#comparison")) == [verdict]
+  }
+}
+
+test "a space splits a width, even where it marks thousands" {
+  tab = switched_on()
+  tab.type(field, "300, 600, 900, 1 200")
+  expect images(tab) == ["1", "200", "300", "600", "900"]
+}

@@ -1,5 +1,5 @@
 import test_tabs { css, open_tab }
-import ./steps { column, enter, paste }
+import ./steps { Figures, column, enter, figures, paste, results }
 
 with test_tabs
 
@@ -59,4 +59,33 @@ test "a name can be only digits if it's quoted, or typed in the table" {
 
   enter(tab, "13 name", "14")
   expect tab.value("14 width") == "390"
+}
+
+test "the example in README.md runs as shown" {
+  tab = open_tab("/")
+  paste(tab, "Phone, 390, 3, 600\nLaptop, 1440, 2, 300\nMonitor, 1920, 1, 100")
+  tab.click(css(".budget:nth-child(3)"))
+  expect results(tab).images == "Images at 350, 513, 840 waste 4.6%"
+  expect [1, 2, 3].map(row => figures(tab, row)) == [
+    Figures { needs: "513 px", gets: "513 px", wasted: "0%" },
+    Figures { needs: "350 px", gets: "350 px", wasted: "0%" },
+    Figures { needs: "164 px", gets: "350 px", wasted: "78.0%" },
+  ]
+}
+
+test "a density's sixth place can change what a card needs, and its seventh is let go" {
+  tab = open_tab("/")
+  for (line, density, needs) in [
+    ("498, 1.333333, 5", "1.333333×", "300 px"),
+    ("498, 1.333334, 5", "1.333334×", "301 px"),
+    ("1280, 1.1041666269302368, 5", "1.104166×", "200 px"),
+    ("390, 5.0000004, 5", "5×", "855 px"),
+    ("390, 0.4999996, 5", "0.5×", "86 px"),
+  ] {
+    paste(tab, line)
+    expect tab.value(css(".entry.density")) == density and figures(tab, 1).needs == needs
+  }
+
+  paste(tab, "390, 5.000001, 5")
+  expect tab.is_visible("Line 1: A density has to be a number from 0.5 to 5, such as 2 or 2.625.")
 }

@@ -1,5 +1,5 @@
-import test_tabs { open_tab, wait }
-import ./steps { go_to }
+import test_tabs { css, open_tab, wait }
+import ./steps { enter, go_to }
 
 with test_tabs
 
@@ -27,4 +27,10 @@ test "moving the cursor by hand ends a sweep" {
   tab.click("532–703 px")
   wait(1s)
   expect tab.value("Screen width") == "532" and tab.is_visible("Sweep")
+}
+
+test "the Screen field ignores a width that has a unit" {
+  tab = open_tab("/")
+  enter(tab, "Screen width", "768px")
+  expect tab.texts(css("#readout")) == ["7 columns of 170 px"]
 }

@@ -1,8 +1,8 @@
-import test_tabs { BrowserTab, css, open_tab }
+import test_tabs { BrowserTab, css, open_tab, role }
 import ../rules/design { Measures }
 import ../rules/designs { shop, with_tier }
 import ./steps {
-  Results, choose_tier, copied_address, enter, go_to, open_design, results, tier_measures,
+  Results, choose_tier, copied_address, enter, go_to, open_design, paste, results, tier_measures,
 }
 
 with test_tabs
@@ -248,4 +248,45 @@ test "a tier that's being typed in can be removed by another tab" {
   second.click("Remove tier 3")
   expect first.texts(css("#editing h3")) == ["Editing tier 2, 768–7680 px"]
   expect first.value("Gap") == "16" and first.count(css("aside small.danger")) == 0
+}
+
+test "the sidebar's switch goes on waiting when a tier is added, until there's room" {
+  tab = open_tab("/")
+  sidebar = role(:switch, "Sidebar")
+  tab.click(sidebar)
+  enter(tab, "Narrowest", "1000")
+  enter(tab, "Side margins", "400")
+  tab.click(sidebar)
+  expect tab.texts(css(".conflict b"))
+    == ["On a screen of 1024 px, the sidebar and margins leave no room for a card."]
+  expect tab.texts(css("#readout")) == ["4 columns of 188 px"]
+
+  tab.click("Add a tier")
+  expect tab.is_checked(sidebar)
+  expect tab.texts(css(".conflict b"))
+    == ["On a screen of 1024 px in tier 1, the sidebar and margins leave no room for a card."]
+
+  choose_tier(tab, 1)
+  enter(tab, "Side margins", "300")
+  go_to(tab, 1600)
+  expect tab.count(css(".conflict")) == 0 and tab.count(css(".sum .of-sidebar")) == 1
+  expect tab.texts(css("#readout")) == ["3 columns of 164 px"]
+}
+
+test "unreadable entries outlast widening the range, and a shared one outlasts its tier" {
+  tab = open_design(shop)
+  paste(tab, "280, 2, 5")
+  choose_tier(tab, 2)
+  enter(tab, "Gap", "wide")
+  enter(tab, "Products", "many")
+  for_gap = "Enter a whole number from 0 to 500. The page is still using 16 in tier 2."
+  for_products = "Enter a whole number from 1 to 500. The page is still using 24."
+
+  tab.click("Widen the range to 280–2560 px")
+  expect ["Narrowest", "Gap", "Products"].map(label => tab.value(label)) == ["280", "wide", "many"]
+  expect tab.texts(css("aside small.danger")) == [for_gap, for_products]
+
+  tab.click("Remove tier 2")
+  expect ["Gap", "Products"].map(label => tab.value(label)) == ["8", "many"]
+  expect tab.texts(css("aside small.danger")) == [for_products]
 }

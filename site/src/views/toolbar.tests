@@ -45,6 +45,14 @@ test "an entry that's refused leaves nothing to undo" {
   expect tab.is_disabled("Undo")
 }
 
+test "Undo of a wrong entry also takes back the change before it" {
+  tab = open_tab("/")
+  tab.click("Remove iPhone 14")
+  tab.type("Gap", "2o")
+  tab.click("Undo")
+  expect tab.value("Gap") == "16" and tab.is_visible("10,000 visits from 14 screens.")
+}
+
 test "starting over clears a bad entry too, and can be undone" {
   tab = open_tab("/")
   tab.type("Gap", "4")
