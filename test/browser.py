@@ -1,27 +1,16 @@
-"""What the scripts beside this one share: the page's exported code, and a Chromium to try it in."""
+"""What the scripts beside this one share: a Chromium to try the exported code in."""
 import http.server
 import json
 import math
 import os
 import pathlib
 import queue
-import re
 import shutil
 import signal
 import subprocess
 import sys
 import tempfile
 import threading
-
-
-def evaluated(*expressions):
-    """The text that each Stet expression gives, with the names of snippets.stet and its tests."""
-    printed = subprocess.run(
-        ["stet", "eval", "--json", "site/src/rules/snippets.stet", *expressions],
-        capture_output=True, text=True, check=True,
-    ).stdout
-    literals = [line["cases"][0]["results"][0] for line in json.loads(printed)["lines"]]
-    return [json.loads(re.sub(r"\\([{}])", r"\1", text)) for text in literals]
 
 
 def chromium_or_skip():
@@ -37,7 +26,7 @@ def run(script, given, flags=(), answer=lambda path: None, zoom=1):
     `answer` gives the content type and the bytes for any other path that the page asks for.
     `zoom` is the browser's own, as it's set in its menu."""
     page = f"""<!doctype html><body style="margin: 0"><script>
-      (async given => {{ {script} }})({json.dumps(given)})
+      (async given => {{ {script} }})({json.dumps(given, default=vars)})
         .then(result => ({{ result }}), error => ({{ error: `${{error}}` }}))
         .then(outcome => fetch("/", {{ method: "POST", body: JSON.stringify(outcome) }}));
     </script>"""

@@ -2,11 +2,11 @@
 """Lays the exported CSS and HTML out in Chromium, at every width of several designs, and checks
 that each column is at the pixel that the page said it would be, with and without a scroll bar,
 and mirrored on a site that reads from right to left."""
-import json
 import sys
 
 sys.dont_write_bytecode = True
 import browser
+import exported
 
 DESIGNS = [
     "Measures {}",
@@ -27,7 +27,7 @@ DESIGNS = [
       ],
       sidebar_from: 701,
       widest: 1100,
-    }""".replace("\n", " "),
+    }""",
 ]
 
 # Each has the width that its scroll bar takes, and its own style.
@@ -49,13 +49,15 @@ for (let i = 0; i < 40; i++) cards.append(cards.firstElementChild.cloneNode());
 """
 
 SCRIPT = FRAME + """
-for (const [screen, sidebar, columns, planned, left, firstColumn, right] of layouts) {
+for (const layout of layouts) {
+  const { screen, sidebar, columns, card: planned, left_margin, first_column, right_margin } = layout;
+
   // The bar comes out of the margins. If they're too narrow, the cards give up the rest.
-  const margins = left + right - bar;
+  const margins = left_margin + right_margin - bar;
   const card = margins >= 0 ? planned : planned - Math.ceil(-margins / columns);
   const newLeft = Math.max(0, Math.floor(margins / 2));
   const newRight = margins - newLeft + columns * (planned - card);
-  const expected = [screen - bar, sidebar, columns, card, firstColumn - left + newLeft, newRight];
+  const expected = [screen - bar, sidebar, columns, card, first_column - left_margin + newLeft, newRight];
 
   frame.style.width = screen + "px";
   const { clientWidth, scrollWidth } = inner.documentElement;
@@ -83,7 +85,7 @@ FORCED_BARS = {
 }
 
 FORCED_SCRIPT = FRAME + """
-for (const [screen, sidebar, columns, planned] of layouts) {
+for (const { screen, sidebar, columns, card: planned } of layouts) {
   frame.style.width = screen + "px";
   const width = inner.body.offsetWidth;
   const least = given.mayShrink ? planned - Math.ceil((screen - width) / columns) : planned;
@@ -102,12 +104,7 @@ return `${layouts.length} widths agree`;
 def main():
     is_passing = True
     for design in DESIGNS:
-        css, html, layouts = browser.evaluated(
-            f"style_sheet(Survey({design}))",
-            f"markup(Survey({design}), [400], [1_000_000])",
-            f"layouts_text(Survey({design}))",
-        )
-        layouts = json.loads(layouts)
+        export = exported.of_design(design)
         runs = [
             (name, SCRIPT, {"bar": bar, "siteStyle": style}) for name, (bar, style) in SITES.items()
         ]
@@ -117,9 +114,9 @@ def main():
                 for style, may_shrink in FORCED_BARS.items()
             ]
         for name, script, site in runs:
-            said = browser.run(script, {"css": css, "html": html, "layouts": layouts, **site})
+            said = browser.run(script, {**vars(export), **site})
             print(f"{design}, with {name}: {said}")
-            is_passing &= len(layouts) > 0 and said == f"{len(layouts)} widths agree"
+            is_passing &= len(export.layouts) > 0 and said == f"{len(export.layouts)} widths agree"
     return 0 if is_passing else 1
 
 

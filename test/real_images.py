@@ -3,13 +3,13 @@
 names, and as wide as the card that Chromium lays out, even on a screen outside the range."""
 import concurrent.futures
 import functools
-import json
 import re
 import sys
 import time
 
 sys.dont_write_bytecode = True
 import browser
+import exported
 
 PROJECTS = [
     "Project {}",
@@ -21,18 +21,18 @@ PROJECTS = [
         Screen { name: "", width: 1367, density: 1_500_000, visits: 5 },
       ],
       budget: 8,
-    }""".replace("\n", " "),
+    }""",
     # No card in this range comes near the design's maximum.
     """Project {
       design: Measures { narrowest: 1024, widest: 1400 },
       screens: [Screen { name: "", width: 1366, density: 2_000_000, visits: 5 }],
-    }""".replace("\n", " "),
+    }""",
     "Project { design: shop, screens: Project {}.screens.filter(it => it.density is (1_000_000 | 2_000_000)) }",
     # The last tier's maximum is under the widest card in the range.
     """Project {
       design: Measures { ..with_tier(shop, 2, it => it.max_card = 230), narrowest: 700, widest: 1400 },
       screens: [Screen { name: "", width: 1366, density: 2_000_000, visits: 5 }],
-    }""".replace("\n", " "),
+    }""",
 ]
 
 # A density that no project expects. It needs enough pixels, and has no image named for it.
@@ -131,19 +131,14 @@ def visit(css, html, screens, named, flags, zoom=1):
 
 def checks_of(number, project):
     """One function for each density, which returns a summary and what went wrong."""
-    css, html, *tables = browser.evaluated(
-        f"style_sheet(Survey(({project}).design))",
-        f"markup_of({project})",
-        f"layouts_text(Survey(({project}).design))",
-        f"named_text({project})",
-        f"screens_text({project})",
-    )
-    layouts, images, expected = map(json.loads, tables)
-    cards = {screen: card for screen, _, _, card, *_ in layouts}
-    named = {density: dict(pairs) for density, pairs in images}
+    export = exported.of_project(project)
+    css, html = export.css, export.html
+    cards = {layout.screen: layout.card for layout in export.layouts}
+    named = {at.millionths: {it.screen: it.image for it in at.named} for at in export.densities}
+    expected = {at.millionths: at.visitors for at in export.densities}
 
     def check(density):
-        visitors = [width for width, its_density in expected if its_density == density]
+        visitors = expected.get(density, [])
         wrong = list(sweep(css, html, density, cards, named.get(density)))
         if visitors:
             wrong += visit(css, html, visitors, named[density], flags_for(density))

@@ -13,7 +13,7 @@ PROJECTS = [
       screens: Project {}.screens.filter(it => it.width <= 1400 and it.density is (1_000_000 | 3_000_000)),
       own_widths: "1 40 250 251 252 300 350 492 536 537 550 596 597 600 1000 10000",
       uses_own_widths: true,
-    }""".replace("\n", " "),
+    }""",
 ]
 
 sys.exit(real_images.main(PROJECTS))

@@ -3,13 +3,13 @@
 when the density was pasted just as Chromium reports it."""
 import concurrent.futures
 import functools
-import json
 import math
 import sys
 from fractions import Fraction
 
 sys.dont_write_bytecode = True
 import browser
+import exported
 import real_images
 
 # Each has a project, a pasted screen, its scaling and zoom, and the image that fits it exactly.
@@ -32,7 +32,7 @@ DESIGNS = [
     "Measures { narrowest: 360, widest: 600 }",
     """Measures {
       tiers: [Tier { min_card: 1500, max_card: 2000 }], has_sidebar: false, narrowest: 1900, widest: 2040,
-    }""".replace("\n", " "),
+    }""",
 ]
 
 
@@ -47,11 +47,10 @@ def with_screen(project, width, scaling, zoom):
 
 def visit(project, width, scaling, zoom, fitting):
     project = with_screen(project, width, scaling, zoom)
-    css, html, named = browser.evaluated(
-        f"style_sheet(Survey({project}.design))", f"markup_of({project})", f"named_text({project})"
-    )
-    [(_, named)] = json.loads(named)
-    named = dict(named)[width]
+    export = exported.of_project(project)
+    css, html = export.css, export.html
+    [at] = export.densities
+    named = {it.screen: it.image for it in at.named}[width]
     wrong = list(real_images.visit(css, html, [width], {width: fitting}, flags_for(scaling), zoom))
     if named != fitting:
         wrong.append(f"the page names {named} and not {fitting}")
@@ -61,18 +60,15 @@ def visit(project, width, scaling, zoom, fitting):
 def sweep(design, scaling, zoom):
     """Each width has to take the smallest image that fits. Some fit exactly, and some just miss."""
     density = scaling * zoom
-    [layouts] = browser.evaluated(f"layouts_text(Survey({design}))")
-    cards = {screen: card for screen, _, _, card, *_ in json.loads(layouts)}
+    cards = {layout.screen: layout.card for layout in exported.of_design(design).layouts}
     nearest = sorted(set(cards.values()), key=lambda card: card * density % 1)[:7]
     images = {math.floor(card * density) + more for card in nearest for more in (0, 1)} | {10000}
 
     own = f'own_widths: "{" ".join(map(str, images))}", uses_own_widths: true'
     project = with_screen(f"Project {{ design: {design}, {own} }}", min(cards), scaling, zoom)
-    css, html, named = browser.evaluated(
-        f"style_sheet(Survey({design}))", f"markup_of({project})", f"named_text({project})"
-    )
-    named = dict(json.loads(named)[0][1])
-    given = {"css": css, "html": html, "screens": [*cards]}
+    export = exported.of_project(project)
+    named = {it.screen: it.image for it in export.densities[0].named}
+    given = {"css": export.css, "html": export.html, "screens": [*cards]}
     found = browser.run(real_images.SWEEP, given, flags_for(scaling), zoom=zoom)
 
     wrong = []

@@ -3,13 +3,13 @@
 window can be a fraction of a pixel wide."""
 import concurrent.futures
 import functools
-import json
 import math
 import sys
 from fractions import Fraction
 
 sys.dont_write_bytecode = True
 import browser
+import exported
 
 # Each has where the sidebar appears, a window's width in device pixels at 110% zoom, and the two
 # layouts that would be right: the sidebar's width, the columns and the card's width.
@@ -24,7 +24,7 @@ DESIGNS = [
     # This has a breakpoint every 41 px, and no margin to spare.
     """Measures {
       tiers: [Tier { min_card: 40, gap: 1, margin: 0, max_columns: 40 }], sidebar_from: 1013, widest: 1700,
-    }""".replace("\n", " "),
+    }""",
 ]
 
 # Each is a display's scaling and a zoom. At the last four, a window can be about 1/64 px short of a
@@ -57,32 +57,28 @@ return windows.map(width => {
 """
 
 
-def measured(design, windows, scaling, zoom):
-    css, html = browser.evaluated(
-        f"style_sheet(Survey({design}))", f"markup(Survey({design}), [400], [1_000_000])"
-    )
+def measured(export, windows, scaling, zoom):
+    css, html = export.css, export.html
     flags = [f"--force-device-scale-factor={float(scaling)}"]
     return browser.run(SCRIPT, {"css": css, "html": html, "windows": windows}, flags, zoom=zoom)
 
 
 def sidebar(appears_at, window, allowed):
-    [found] = measured(f"Measures {{ sidebar_from: {appears_at} }}", [window], 1, 1.1)
+    export = exported.of_design(f"Measures {{ sidebar_from: {appears_at} }}")
+    [found] = measured(export, [window], 1, 1.1)
     return f"A sidebar from {appears_at} px", [] if found[:3] in allowed else [f"it has {found}"]
 
 
 def sweep(design, scaling, zoom):
     """Every window has to have the whole of the page's layout for its width, rounded up, or else for
     the pixel before."""
-    [layouts] = browser.evaluated(f"layouts_text(Survey({design}))")
-    layouts = {
-        screen: [sidebar, columns, card, first_column]
-        for screen, sidebar, columns, card, _, first_column, _ in json.loads(layouts)
-    }
+    export = exported.of_design(design)
+    layouts = {it.screen: [it.sidebar, it.columns, it.card, it.first_column] for it in export.layouts}
     density = scaling * zoom
     windows = range(math.ceil((min(layouts) + 1) * density), math.floor(max(layouts) * density))
 
     wrong = []
-    for window, found in zip(windows, measured(design, [*windows], scaling, zoom), strict=True):
+    for window, found in zip(windows, measured(export, [*windows], scaling, zoom), strict=True):
         width = math.ceil(window / density)
         if found not in (layouts[width], layouts[width - 1]):
             wrong.append(f"at {float(window / density)} px, it has {found}")

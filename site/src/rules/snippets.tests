@@ -1,8 +1,8 @@
 // The scripts in test/ check what Chromium makes of these.
 import ./design { CardWidth, Measures, Tier }
 import ./designs { shop, with_tier }
-import ./lineup { lineup_for }
-import ./plan { Budget, best_plans, ceiling, expected_densities, image_for, need_on }
+import ./exported { images_of, markup_of }
+import ./plan { Budget, ceiling, expected_densities, image_for, need_on }
 import ./project { Project }
 import ./report { read_report }
 import ./screens { Screen, need }
@@ -234,43 +234,4 @@ fn expect_to_fetch(fitting: Int, card: CardWidth, density: F32) {
   html = markup(Survey(design), images, expected_densities(design, screens))
   size = (html.cut_text("sizes=\"min(").1 else "").cut_text("px").0.to_float() else panic("no size")
   expect images.first_where(image => F32(image) / F32(size) >= density) == ImageWidth(fitting)
-}
-
-// What test/real_browser.py expects to measure at each width, as JSON.
-pub fn layouts_text(survey: Survey) -> Text {
-  lines = survey.layouts.map(
-    it => "[{it.screen},{it.sidebar},{it.columns},{it.card},{it.left_margin},{it.column_left(0)},{it.right_margin}]"
-  )
-  "[{lines.join(",")}]"
-}
-
-fn images_of(project: Project) -> List<ImageWidth> {
-  survey = Survey(project.design)
-  chosen = best_plans(survey, project.screens)[project.budget - 1]
-  lineup_for(project.wanted_widths(), chosen, survey, project.screens).images
-}
-
-pub fn pasted(project: Project, report: Str) -> Project {
-  Project { ..project, screens: read_report(report) }
-}
-
-pub fn markup_of(project: Project) -> Text {
-  densities = expected_densities(project.design, project.screens)
-  markup(Survey(project.design), images_of(project), densities)
-}
-
-// For test/real_images.py, the image that the page names at each expected density and each width.
-pub fn named_text(project: Project) -> Text {
-  (survey, images) = (Survey(project.design), images_of(project))
-  lines = expected_densities(project.design, project.screens).map(density => {
-    named =
-      survey.layouts.map(it => "[{it.screen},{image_for(images, need(it.card, density)) else 0}]")
-    "[{density},[{named.join(",")}]]"
-  })
-
-  "[{lines.join(",")}]"
-}
-
-pub fn screens_text(project: Project) -> Text {
-  "[{project.screens.map(it => "[{it.width},{it.density}]").join(",")}]"
 }
