@@ -277,7 +277,7 @@ and not give a wrong answer. They're tested at the largest inputs.
   screens, and works out each width's columns, card, gap, margins and image. It also checks that
   dropping the unused tiers changes none of the text.
 - What Chromium makes of that text. No other browser is tried.
-  - test/real_browser.py lays it out at every width of nine designs, with no scroll bar, with one
+  - test/real_layouts.py lays it out at every width of nine designs, with no scroll bar, with one
     of 15 px and from right to left, and compares it with the page's own answers. It also tries
     one design with a scroll bar that's forced.
   - test/real_images.py checks the image that's chosen at every width of five projects, and at

@@ -1,4 +1,5 @@
-"""What the scripts beside this one share: a Chromium to try the exported code in."""
+"""A Chromium to try the exported code in, and the running of a script's checks."""
+import concurrent.futures
 import http.server
 import json
 import math
@@ -12,6 +13,8 @@ import sys
 import tempfile
 import threading
 
+FRAMES = pathlib.Path(__file__).with_name("frames.js").read_text()
+
 
 def chromium_or_skip():
     chromium = os.environ.get("CHROME_PATH") or shutil.which("chromium")
@@ -21,11 +24,23 @@ def chromium_or_skip():
     return chromium
 
 
-def run(script, given, flags=(), answer=lambda path: None, zoom=1):
+def check_all(checks):
+    """Runs the checks a few at a time, and ends the script. Each is a function that returns a line
+    on what it tried, and a list of what was wrong."""
+    chromium_or_skip()
+    with concurrent.futures.ThreadPoolExecutor(3) as pool:
+        results = list(pool.map(lambda check: check(), checks))
+    for summary, wrong in results:
+        print(f"{summary}: {len(wrong)} wrong", *wrong[-5:], sep="\n  ")
+    sys.exit(1 if any(wrong for _, wrong in results) else 0)
+
+
+def run(script, given, scaling=1, zoom=1, answer=lambda path: None):
     """Runs `script` in Chromium as the body of an async function of `given`, and returns its result.
-    `answer` gives the content type and the bytes for any other path that the page asks for.
-    `zoom` is the browser's own, as it's set in its menu."""
+    `scaling` is the display's and `zoom` is the browser's own, both as ratios such as 1.1.
+    `answer` gives the content type and the bytes for any other path that the page asks for."""
     page = f"""<!doctype html><body style="margin: 0"><script>
+      {FRAMES}
       (async given => {{ {script} }})({json.dumps(given, default=vars)})
         .then(result => ({{ result }}), error => ({{ error: `${{error}}` }}))
         .then(outcome => fetch("/", {{ method: "POST", body: JSON.stringify(outcome) }}));
@@ -57,8 +72,8 @@ def run(script, given, flags=(), answer=lambda path: None, zoom=1):
         level = math.log(zoom, 1.2)
         preferences.write_text(json.dumps({"partition": {"default_zoom_level": {"x": level}}}))
         chromium = subprocess.Popen(
-            [chromium_or_skip(), "--headless", "--no-sandbox", f"--user-data-dir={profile}", *flags,
-             f"http://127.0.0.1:{server.server_port}/"],
+            [chromium_or_skip(), "--headless", "--no-sandbox", f"--user-data-dir={profile}",
+             f"--force-device-scale-factor={float(scaling)}", f"http://127.0.0.1:{server.server_port}/"],
             stdout=subprocess.DEVNULL, stderr=subprocess.DEVNULL, start_new_session=True,
         )
         try:

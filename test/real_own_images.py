@@ -3,7 +3,8 @@
 import sys
 
 sys.dont_write_bytecode = True
-import real_images
+import browser
+import images
 
 PROJECTS = [
     'Project { own_widths: "1000, 200 600px, 400, 600", uses_own_widths: true }',
@@ -16,4 +17,4 @@ PROJECTS = [
     }""",
 ]
 
-sys.exit(real_images.main(PROJECTS))
+browser.check_all(images.checks_of(PROJECTS))

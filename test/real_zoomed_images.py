@@ -1,7 +1,6 @@
 #!/usr/bin/env python3
 """Checks which image Chromium takes from the exported HTML under browser zoom and display scaling,
 when the density was pasted just as Chromium reports it."""
-import concurrent.futures
 import functools
 import math
 import sys
@@ -10,7 +9,7 @@ from fractions import Fraction
 sys.dont_write_bytecode = True
 import browser
 import exported
-import real_images
+import images
 
 # Each has a project, a pasted screen, its scaling and zoom, and the image that fits it exactly.
 VISITS = [
@@ -36,22 +35,17 @@ DESIGNS = [
 ]
 
 
-def flags_for(scaling):
-    return [f"--force-device-scale-factor={float(scaling)}"]
-
-
 def with_screen(project, width, scaling, zoom):
-    density = browser.run("return devicePixelRatio", None, flags_for(scaling), zoom=zoom)
+    density = browser.run("return devicePixelRatio", None, scaling, zoom)
     return f'pasted({project}, "{width}, {density}, 500")'
 
 
 def visit(project, width, scaling, zoom, fitting):
     project = with_screen(project, width, scaling, zoom)
     export = exported.of_project(project)
-    css, html = export.css, export.html
-    [at] = export.densities
-    named = {it.screen: it.image for it in at.named}[width]
-    wrong = list(real_images.visit(css, html, [width], {width: fitting}, flags_for(scaling), zoom))
+    [at_density] = export.densities
+    named = images.named_images(at_density)[width]
+    wrong = list(images.wrong_fetches(export, {width: fitting}, scaling, zoom))
     if named != fitting:
         wrong.append(f"the page names {named} and not {fitting}")
     return project, wrong
@@ -62,37 +56,26 @@ def sweep(design, scaling, zoom):
     density = scaling * zoom
     cards = {layout.screen: layout.card for layout in exported.of_design(design).layouts}
     nearest = sorted(set(cards.values()), key=lambda card: card * density % 1)[:7]
-    images = {math.floor(card * density) + more for card in nearest for more in (0, 1)} | {10000}
+    widths = {math.floor(card * density) + more for card in nearest for more in (0, 1)} | {10000}
 
-    own = f'own_widths: "{" ".join(map(str, images))}", uses_own_widths: true'
+    own = f'own_widths: "{" ".join(map(str, widths))}", uses_own_widths: true'
     project = with_screen(f"Project {{ design: {design}, {own} }}", min(cards), scaling, zoom)
     export = exported.of_project(project)
-    named = {it.screen: it.image for it in export.densities[0].named}
-    given = {"css": export.css, "html": export.html, "screens": [*cards]}
-    found = browser.run(real_images.SWEEP, given, flags_for(scaling), zoom=zoom)
+    named = images.named_images(export.densities[0])
 
     wrong = []
-    for screen, (address, _) in zip(cards, found, strict=True):
+    for screen, taken, _ in images.sweep(export, [*cards], scaling, zoom):
         # The frame is a whole number of device pixels, which may be more than a pixel wider.
         width = math.floor(math.ceil(screen * density) / density + Fraction(1, 64))
         if width not in cards:
             continue
-        fitting = min(image for image in images if image >= cards[width] * density)
-        taken = real_images.width_of(address)
+        fitting = min(image for image in widths if image >= cards[width] * density)
         if not named[width] == taken == fitting:
             wrong.append(f"at {width} px, {fitting} fits, {named[width]} is named and {taken} taken")
     return f"{min(cards)} to {max(cards)} px at {scaling} × {zoom}", wrong
 
 
-def main():
-    browser.chromium_or_skip()
-    checks = [functools.partial(visit, *case) for case in VISITS]
-    checks += [functools.partial(sweep, design, *pair) for design in DESIGNS for pair in ZOOMS]
-    with concurrent.futures.ThreadPoolExecutor(3) as pool:
-        results = list(pool.map(lambda check: check(), checks))
-    for summary, wrong in results:
-        print(f"{summary}: {len(wrong)} wrong", *wrong[-5:], sep="\n  ")
-    return 1 if any(wrong for _, wrong in results) else 0
-
-
-sys.exit(main())
+browser.check_all([
+    *(functools.partial(visit, *case) for case in VISITS),
+    *(functools.partial(sweep, design, *pair) for design in DESIGNS for pair in ZOOMS),
+])

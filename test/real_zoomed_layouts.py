@@ -1,7 +1,6 @@
 #!/usr/bin/env python3
 """Lays the exported CSS and HTML out in Chromium under browser zoom and display scaling, where a
 window can be a fraction of a pixel wide."""
-import concurrent.futures
 import functools
 import math
 import sys
@@ -38,19 +37,12 @@ ZOOMS = [
 
 # For each window, this gives the sidebar's width, the columns, the card's width and its left edge.
 SCRIPT = """
-const { css, html, windows } = given;
-const frame = document.body.appendChild(document.createElement("iframe"));
-frame.style.cssText = "border: 0; height: 400px";
-const inner = frame.contentDocument;
-inner.write(`<!doctype html><style>body { margin: 0 } html { scrollbar-width: none } ${css}</style>${html}`);
-inner.close();
-const cards = inner.querySelector(".cards");
-for (let i = 0; i < 40; i++) cards.append(cards.firstElementChild.cloneNode());
+const { frame, inner, cards } = openShop(given);
+fillRow(cards);
 
-return windows.map(width => {
+return given.windows.map(width => {
   frame.style.width = `${width / devicePixelRatio}px`;
-  const boxes = [...cards.children].map(card => card.getBoundingClientRect());
-  const row = boxes.filter(box => box.top == boxes[0].top);
+  const row = firstRow(cards);
   const sidebar = inner.querySelector(".sidebar").getBoundingClientRect().width;
   return [sidebar, row.length, row[0].width, row[0].left].map(Math.round);
 });
@@ -58,9 +50,8 @@ return windows.map(width => {
 
 
 def measured(export, windows, scaling, zoom):
-    css, html = export.css, export.html
-    flags = [f"--force-device-scale-factor={float(scaling)}"]
-    return browser.run(SCRIPT, {"css": css, "html": html, "windows": windows}, flags, zoom=zoom)
+    given = {"css": export.css, "html": export.html, "windows": windows}
+    return browser.run(SCRIPT, given, scaling, zoom)
 
 
 def sidebar(appears_at, window, allowed):
@@ -85,15 +76,7 @@ def sweep(design, scaling, zoom):
     return f"{len(windows)} windows up to {max(layouts)} px at {scaling} × {zoom}", wrong
 
 
-def main():
-    browser.chromium_or_skip()
-    checks = [functools.partial(sidebar, *case) for case in SIDEBARS]
-    checks += [functools.partial(sweep, design, *pair) for design in DESIGNS for pair in ZOOMS]
-    with concurrent.futures.ThreadPoolExecutor(3) as pool:
-        results = list(pool.map(lambda check: check(), checks))
-    for summary, wrong in results:
-        print(f"{summary}: {len(wrong)} wrong", *wrong[-5:], sep="\n  ")
-    return 1 if any(wrong for _, wrong in results) else 0
-
-
-sys.exit(main())
+browser.check_all([
+    *(functools.partial(sidebar, *case) for case in SIDEBARS),
+    *(functools.partial(sweep, design, *pair) for design in DESIGNS for pair in ZOOMS),
+])

@@ -2,6 +2,7 @@
 """Lays the exported CSS and HTML out in Chromium, at every width of several designs, and checks
 that each column is at the pixel that the page said it would be, with and without a scroll bar,
 and mirrored on a site that reads from right to left."""
+import functools
 import sys
 
 sys.dont_write_bytecode = True
@@ -37,18 +38,11 @@ SITES = {
     "text from right to left": (0, "html { scrollbar-width: none; direction: rtl }"),
 }
 
-FRAME = """
-const { css, html, layouts, bar, siteStyle } = given;
-const frame = document.body.appendChild(document.createElement("iframe"));
-frame.style.cssText = "border: 0; height: 400px";
-const inner = frame.contentDocument;
-inner.write(`<!doctype html><style>body { margin: 0 } ${siteStyle} ${css}</style>${html}`);
-inner.close();
-const cards = inner.querySelector(".cards");
-for (let i = 0; i < 40; i++) cards.append(cards.firstElementChild.cloneNode());
-"""
+SCRIPT = """
+const { frame, inner, cards } = openShop(given, { style: given.style });
+fillRow(cards);
 
-SCRIPT = FRAME + """
+const { layouts, bar } = given;
 for (const layout of layouts) {
   const { screen, sidebar, columns, card: planned, left_margin, first_column, right_margin } = layout;
 
@@ -61,8 +55,7 @@ for (const layout of layouts) {
 
   frame.style.width = screen + "px";
   const { clientWidth, scrollWidth } = inner.documentElement;
-  const boxes = [...cards.children].map(card => card.getBoundingClientRect());
-  const row = boxes.filter(box => box.top == boxes[0].top);
+  const row = firstRow(cards);
   const ends = getComputedStyle(cards).direction == "rtl"
     ? [clientWidth - row[0].right, row.at(-1).left]
     : [row[0].left, clientWidth - row.at(-1).right];
@@ -84,13 +77,16 @@ FORCED_BARS = {
     "body { overflow-y: scroll }": False,
 }
 
-FORCED_SCRIPT = FRAME + """
+FORCED_SCRIPT = """
+const { frame, inner, cards } = openShop(given, { style: given.style });
+fillRow(cards);
+
+const { layouts, mayShrink } = given;
 for (const { screen, sidebar, columns, card: planned } of layouts) {
   frame.style.width = screen + "px";
   const width = inner.body.offsetWidth;
-  const least = given.mayShrink ? planned - Math.ceil((screen - width) / columns) : planned;
-  const boxes = [...cards.children].map(card => card.getBoundingClientRect());
-  const row = boxes.filter(box => box.top == boxes[0].top);
+  const least = mayShrink ? planned - Math.ceil((screen - width) / columns) : planned;
+  const row = firstRow(cards);
   if (width == screen) return `at ${screen}: there's no scroll bar`;
   if (row.length != columns) return `at ${screen}: ${row.length} columns and not ${columns}`;
   if (inner.querySelector(".sidebar").offsetWidth != sidebar) return `at ${screen}: wrong sidebar`;
@@ -101,23 +97,23 @@ return `${layouts.length} widths agree`;
 """
 
 
-def main():
-    is_passing = True
-    for design in DESIGNS:
+def check(title, script, export, **site):
+    said = browser.run(script, {**vars(export), **site})
+    is_right = export.layouts and said == f"{len(export.layouts)} widths agree"
+    return f"{title}, at {len(export.layouts)} widths", [] if is_right else [said]
+
+
+def checks():
+    for number, design in enumerate(DESIGNS, 1):
         export = exported.of_design(design)
-        runs = [
-            (name, SCRIPT, {"bar": bar, "siteStyle": style}) for name, (bar, style) in SITES.items()
-        ]
-        if design == DESIGNS[0]:
-            runs += [
-                (style, FORCED_SCRIPT, {"mayShrink": may_shrink, "siteStyle": style})
-                for style, may_shrink in FORCED_BARS.items()
-            ]
-        for name, script, site in runs:
-            said = browser.run(script, {**vars(export), **site})
-            print(f"{design}, with {name}: {said}")
-            is_passing &= len(export.layouts) > 0 and said == f"{len(export.layouts)} widths agree"
-    return 0 if is_passing else 1
+        for name, (bar, style) in SITES.items():
+            title = f"Design {number} with {name}"
+            yield functools.partial(check, title, SCRIPT, export, style=style, bar=bar)
+
+    export = exported.of_design(DESIGNS[0])
+    for style, may_shrink in FORCED_BARS.items():
+        title = f"Design 1 with {style}"
+        yield functools.partial(check, title, FORCED_SCRIPT, export, style=style, mayShrink=may_shrink)
 
 
-sys.exit(main())
+browser.check_all(checks())
