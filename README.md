@@ -280,10 +280,11 @@ and not give a wrong answer. They're tested at the largest inputs.
   - test/real_layouts.py lays it out at every width of nine designs, with no scroll bar, with one
     of 15 px and from right to left, and compares it with the page's own answers. It also tries
     one design with a scroll bar that's forced.
-  - test/real_images.py checks the image that's chosen at every width of five projects, and at
+  - test/real_images.py checks the image that's chosen at every width of three projects, and at
     some outside their ranges, at each expected density and at one other. It also opens each
     expected screen with the style sheet arriving late, and checks that only the named image is
-    fetched. test/real_own_images.py does the same for two projects that use their own widths.
+    fetched. test/real_tiered_images.py does the same for two projects with tiers, and
+    test/real_own_images.py for two that use their own widths.
   - test/real_zoomed_images.py checks the image that's named and chosen at nine zooms and scalings,
     for small and large cards. snippets.tests imitates Chromium's rounding at over a hundred.
   - test/real_zoomed_layouts.py checks the layout in every window of three designs, at nine zooms
