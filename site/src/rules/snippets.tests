@@ -4,6 +4,7 @@ import ./designs { shop, with_tier }
 import ./exported { images_of, markup_of }
 import ./plan { Budget, ceiling, expected_densities, image_for, need_on }
 import ./project { Project }
+import ./read_back { Grid, Picture, Sheet, Source }
 import ./report { read_report }
 import ./screens { Screen, need }
 
@@ -49,49 +50,13 @@ test "the markup lists the images, and the sizes from the widest screen down" {
     """
 }
 
-// The whole numbers in each line of the text that has this marker.
-fn figures(text: Str, marker: Str) -> List<List<Int>> {
-  text.lines().filter(line => line.contains(marker)).map(line => {
-    spaced = line.bytes.map(byte => if byte.is_digit() { byte } else { ' ' })
-    spaced.utf8_lossy().words().list().filter_map(word => word.to_int())
-  })
-}
-
-// The figures in the declaration that's in force on this screen.
-fn declared(css: Str, marker: Str, screen: Int) -> List<Int> {
-  var from = 0, found = List<Int>()
-  for line in css.lines() {
-    if line.starts_with("@media (min-width") { from = figures(line, "@media")[0][0] }
-    if from <= screen and line.contains(marker) { found = figures(line, marker)[0] }
-  }
-
-  found
-}
-
-// These read the exported text as a browser would, so they can try far more designs than the
-// scripts do. The first gives the columns and the card's width.
-fn styled(survey: Survey, screens: [Int]) -> List<(Int, Int)> {
-  css = style_sheet(survey)
-  rules = figures(css, "--columns: ")
-  screens.map(screen => {
-    rule = rules.last_where(it => it.size == 2 or it[0] <= screen) else panic("no rule")
-    [columns, rest] = rule[rule.size - 2..] else panic("a rule has two variables")
-    max_card = declared(css, "--card: ", screen)[0]
-    (columns, min(max_card, (screen - rest) / columns))
-  })
-}
-
-fn taken(sizes: [List<Int>], sources: [Int], screen: Int, density: Int) -> Int? {
-  size = try sizes.first_where(it => it.size == 5 or it[0] <= screen)
-  [cap, fraction, 100, rest, columns] = size[size.size - 5..] else return none
-  scaled_width = min((cap * 10_000 + fraction) * columns, (screen - rest) * 10_000) * density
-  sources.filter(source => source * 10_000_000_000 * columns >= scaled_width).min()
-}
+fn sheet_of(design: Design) -> Sheet { Sheet(style_sheet(Survey(design))) }
 
 test "the style sheet gives each width its columns and its card" (design: Design) {
-  survey = Survey(design)
-  expect styled(survey, survey.layouts.map(layout => Int(layout.screen)))
-    == survey.layouts.map(layout => (layout.columns, layout.card))
+  sheet = sheet_of(design)
+  for layout in Survey(design).layouts {
+    expect sheet.grid_on(layout.screen) == Grid { columns: layout.columns, card: layout.card }
+  }
 }
 
 test "a monitor that's wider than the range gets no card that's wider than its image" {
@@ -101,29 +66,32 @@ test "a monitor that's wider than the range gets no card that's wider than its i
   }
 
   expect images_of(project) == [164, 198]
-  expect styled(Survey(project.design), [2560, 3840]) == [(9, 198), (9, 198)]
+  expect sheet_of(project.design).grid_on(each(2560, 3840)) == Grid { columns: 9, card: 198 }
 }
 
 test "the style sheet gives each width the gap and margins of the nearest in the range" (
   design: Design,
 ) {
-  css = style_sheet(Survey(design))
+  sheet = sheet_of(design)
   edges = design.tiers.flat_map(tier => [tier.start - 1, tier.start])
   for screen in edges + [design.narrowest - 1, design.widest + 1, 7680] {
     tier = design.tier_at(screen.clamp(design.narrowest, design.widest))
-    expect declared(css, "gap: ", screen) == [Int(tier.gap)]
-    expect declared(css, "margin-inline-start: ", screen) == [0, tier.margin, 2, 1]
-    expect declared(css, "--fit: ", screen) == [100, tier.gap, 0, 3, tier.gap, 1]
+    expect sheet.declared("gap", screen) == "{tier.gap}px"
+    expect sheet.declared("margin-inline-start", screen)
+      == "max(0px, {tier.margin}px + round(down, var(--spare) / 2, 1px))"
+    expect sheet.declared("--fit", screen)
+      == "round(down, (100% + {tier.gap}px + 0.03px) / var(--columns) - {tier.gap}px, 1px)"
   }
 }
 
 test "past the range, the shop's cards stop at the widest in it, or at their tier's maximum" {
-  tablets = Measures { ..shop, widest: 1200 }
-  expect styled(Survey(tablets), [1920]) == [(4, 271)]
-  expect declared(style_sheet(Survey(tablets)), "gap: ", 1920) == [16]
+  tablets = sheet_of(Measures { ..shop, widest: 1200 })
+  expect tablets.grid_on(1920) == Grid { columns: 4, card: 271 }
+  expect tablets.declared("gap", 1920) == "16px"
 
   // The second tier has a card of 271 px, which the third doesn't allow.
-  expect styled(Survey(with_tier(shop, 2, it => it.max_card = 230)), [7680]) == [(7, 230)]
+  capped = sheet_of(with_tier(shop, 2, it => it.max_card = 230))
+  expect capped.grid_on(7680) == Grid { columns: 7, card: 230 }
 }
 
 test "a tier that's unused changes none of the code" (design: Design) {
@@ -175,22 +143,22 @@ test "so it does with one's own widths, whether or not they're wide enough to be
 
 fn expect_named_images(project: Project) {
   (design, screens) = (project.design, project.screens)
-  (html, images) = (markup_of(project), images_of(project))
-  sources = figures(html, ".jpg ").map(it => it[0])
-  expect figures(html, ".jpg ") == images.map(image => List.filled(2, Int(image)))
+  (picture, images) = (Picture(markup_of(project)), images_of(project))
+  expect picture.sources == images.map(width => Source { file: "product-{width}.jpg", width })
 
-  sizes = figures(html, "100vw")
   for layout in Survey(design).layouts {
     for density in expected_densities(design, screens) {
       named = image_for(images, need(layout.card, density)) else panic("a plan serves every width")
-      expect taken(sizes, sources, layout.screen, density) == Int(named)
+      expect picture.taken(layout.screen, density) == Int(named)
     }
   }
 
+  sheet = sheet_of(design)
   outside = [200, design.narrowest - 1, design.widest + 1, design.widest + 99, 2 * design.widest]
-  for i, (_, card) in styled(Survey(design), outside) {
+  for screen in outside {
+    card = sheet.grid_on(screen).card
     for density in expected_densities(design, screens) {
-      expect taken(sizes, sources, outside[i], density) is some(image)
+      expect picture.taken(screen, density) is some(image)
         and image * 1_000_000 + 500 >= card * density
     }
   }
