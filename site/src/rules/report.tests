@@ -196,3 +196,19 @@ test "a heading and an empty line count toward a refused line's number" {
   expect refusal("Name,Width,Ratio,Visits\n\n390, 3, 5\nDesk, big, 1920, 1, 5")
     == split_name.replace("Line 1", "Line 4")
 }
+
+test "an unclosed quotation mark or a line break is named first, whatever is wrong with the name" {
+  expect refusal(`"Pixel, 7, 412, 2, 9`) == "Line 1: Its quotation marks don't pair up."
+  expect refusal("Pixel\rbig, 7, 412, 2, 9") == "Line 1: It has a line break inside it."
+}
+
+test "a name is only blamed for its pieces if good figures come after them" {
+  expect refusal("Desk, big, 1920, 9, 5")
+    == "Line 1: It needs a width, a density and a number of visits."
+  expect refusal("A; B; C, 390, 3, 4") == split_name
+}
+
+test "a byte-order mark doesn't hide whether a name is quoted" {
+  expect refusal("\u{feff}13, 390, 3, 5") == extra_number
+  expect read_report("\u{feff}\"13\", 390, 3, 5")[0].name == "13"
+}
