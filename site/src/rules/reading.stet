@@ -1,13 +1,18 @@
-// Reads screens' and images' figures, as they're typed or as an analytics report has them.
+// Reads figures, as they're typed or as an analytics report has them.
 import ./chooser { ImageWidth, Visits, is_sorted }
 import ./design { ScreenWidth }
 import ./screens { Density }
-import ./settings { read_whole }
 
 pub table Unreadable | advice: Str {
   width              | "A screen's width has to be a whole number from 200 to 7680."
   density            | "A density has to be a number from 0.5 to 5, such as 2 or 2.625."
   visits             | "Visits have to be a whole number from 0 to 100,000,000."
+}
+
+// Reads a whole number, which may have "px" after it.
+pub fn read_whole(text: Str) -> Int? {
+  trimmed = text.trim()
+  (trimmed.strip_suffix("px") else trimmed).trim().to_int()
 }
 
 // Of a size such as "390x844", only the width matters.

@@ -1,3 +1,6 @@
+expect ["12", " 12 px ", "12px", "", "px", "1.5", "1e3"].map(read_whole)
+  == [12, 12, 12, none, none, none, none]
+
 test "widths" {
   for text in ["390", " 390 px", "390x844", "390 × 844"] { expect read_width(text) == 390 }
   for text in ["", "199", "7681", "390.5", "x844"] {

@@ -1,7 +1,7 @@
 // Which tier the form shows, and the adding and removing of tiers. The sketch may be in another.
 import widgets/toasts
+import ../rules/conflicts { explain }
 import ../rules/design { Design, most_tiers }
-import ../rules/settings { explain }
 import ../rules/tiers { widths_in_use, with_tier_from, without_tier }
 import ./cursor
 import ./form

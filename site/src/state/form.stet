@@ -1,7 +1,8 @@
 // The design's fields. The page goes on showing the last design that worked while they're wrong.
 import ../rules/coverage { widened }
 import ../rules/design { Design }
-import ../rules/settings { Entries, Field }
+import ../rules/entries { Entries }
+import ../rules/settings { Field }
 import ./store
 import ./work
 

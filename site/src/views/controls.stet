@@ -1,5 +1,6 @@
 // The fields in which the design is entered.
-import ../rules/settings { Field, explain }
+import ../rules/conflicts { explain }
+import ../rules/settings { Field }
 import ../state/form
 import ./number_field { NumberField }
 import ./tier_fields { TierFields }

@@ -1,8 +1,8 @@
 // The code to hand to a developer.
 import extra/code_view
 import widgets/tabs
+import ../rules/conflicts { explain }
 import ../rules/coverage { is_sidebar_left_out, left_out, widened }
-import ../rules/settings { explain }
 import ../rules/snippets { markup, style_sheet }
 import ../state/form
 import ../state/work

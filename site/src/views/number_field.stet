@@ -1,5 +1,6 @@
 // One of the design's numbers, with its slider.
-import ../rules/settings { Field, in_tier }
+import ../rules/conflicts { in_tier }
+import ../rules/settings { Field }
 import ../state/form
 import ../state/work
 

@@ -1,7 +1,8 @@
 // The design's warnings, each of which takes the cursor to where it begins.
 import icons { Icon }
+import ../rules/conflicts { in_tier }
 import ../rules/rows { tidier_counts, tidier_limit }
-import ../rules/settings { Field, in_tier }
+import ../rules/settings { Field }
 import ../rules/warnings { Cause, Warning }
 import ../state/cursor
 import ../state/form

@@ -3,9 +3,6 @@ import ./designs { shop }
 
 const usual: Design = Measures {}
 
-expect ["12", " 12 px ", "12px", "", "px", "1.5", "1e3"].map(read_whole)
-  == [12, 12, 12, none, none, none, none]
-
 test "a minimum over the maximum waits until the maximum is raised" {
   var entries = Entries()
   entries.enter(Field(:min_card), "300")
