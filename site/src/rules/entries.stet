@@ -48,30 +48,33 @@ pub fn Entries.applied_to(self, design: Design) -> Measures {
 // Returns the new design, unless the entries conflict. Only unreadable ones are then left waiting.
 pub fn Entries.settle(edit self, design: Design) -> Design? {
   settled = try Design.of(@applied_to(design))
-  unreadable = @unreadable()
-  @typed.retain((field, _) => unreadable.has(field))
-  @has_sidebar = none
+  @keep_only_unreadable()
   settled
 }
 
-// The range has been set some other way, so what was left in its fields goes. If the other entries
-// then don't conflict, they go too, since nothing would say that they aren't in the design.
-pub fn Entries.drop_range(edit self, design: Design) {
-  @typed.retain((field, _) => field.setting is not (:narrowest | :widest))
-  _ = @settle(design)
+// A change that a button makes straight to the design. A tier is known by its position.
+pub type Reshaping = range_set | tier_added(Int) | tier_removed(Int)
+
+// `design` has had the change. Entries stay with their tiers, and those for what's gone or been
+// replaced go.
+pub fn Entries.follow(edit self, change: Reshaping, design: Design) {
+  match change {
+    :range_set => @typed.retain((field, _) => field.setting is not (:narrowest | :widest))
+    :tier_added(position) => @renumber(tier => if tier >= position { tier + 1 } else { tier })
+    :tier_removed(position) => {
+      @typed.retain((field, _) => field.tier != position)
+      @renumber(tier => if tier > position { tier - 1 } else { tier })
+    }
+  }
+
+  // If the rest no longer conflict, nothing would say that they aren't in the design.
+  if @applied_to(design).conflict() is none { @keep_only_unreadable() }
 }
 
-// A tier has been put in at this position, or taken out from it. Entries follow their own tiers,
-// and then go as they do when the range is set.
-pub fn Entries.add_tier(edit self, position: Int, design: Design) {
-  @renumber(tier => if tier >= position { tier + 1 } else { tier })
-  _ = @settle(design)
-}
-
-pub fn Entries.remove_tier(edit self, position: Int, design: Design) {
-  @typed.retain((field, _) => field.tier != position)
-  @renumber(tier => if tier > position { tier - 1 } else { tier })
-  _ = @settle(design)
+fn Entries.keep_only_unreadable(edit self) {
+  unreadable = @unreadable()
+  @typed.retain((field, _) => unreadable.has(field))
+  @has_sidebar = none
 }
 
 fn Entries.renumber(edit self, moved: fn(Int) -> Int) {

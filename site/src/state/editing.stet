@@ -29,7 +29,7 @@ pub fn add_tier() {
     })
   }
 
-  form.add_tier(here + 1, next)
+  form.reshape(:tier_added(here + 1), next)
   @wanted = here + 1
 }
 
@@ -41,7 +41,7 @@ pub fn remove_tier(unwanted: Int) {
     )
   }
 
-  form.remove_tier(unwanted, Design(next))
+  form.reshape(:tier_removed(unwanted), Design(next))
   @wanted = unwanted - 1
 }
 

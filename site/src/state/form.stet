@@ -1,7 +1,7 @@
 // The design's fields. The page goes on showing the last design that worked while they're wrong.
 import ../rules/coverage { widened }
 import ../rules/design { Design }
-import ../rules/entries { Entries }
+import ../rules/entries { Entries, Reshaping }
 import ../rules/settings { Field }
 import ./store
 import ./work
@@ -61,24 +61,16 @@ pub fn switch_sidebar(is_on: Bool) {
   finish()
 }
 
-// This goes past the fields, so that an entry that's waiting neither holds it up nor comes along.
 pub fn widen_range() {
   wider = Design.of(widened(work.design, work.screens)) else return
-  finish()
-  @entries.drop_range(wider)
-  store.change(project => project.design = wider)
+  reshape(:range_set, wider)
 }
 
-// So do these two. `next` is the design with a tier added at this position, or removed from it.
-pub fn add_tier(position: Int, next: Design) {
+// `next` is the design with this change. It goes past the fields, so that an entry that's waiting
+// neither holds it up nor comes along.
+pub fn reshape(change: Reshaping, next: Design) {
   finish()
-  @entries.add_tier(position, next)
-  store.change(project => project.design = next)
-}
-
-pub fn remove_tier(position: Int, next: Design) {
-  finish()
-  @entries.remove_tier(position, next)
+  @entries.follow(change, next)
   store.change(project => project.design = next)
 }
 
