@@ -2,7 +2,9 @@
 // wide has w × w pixels. Any other fixed shape would lead to the same widths.
 part proofs/chooser
 
-pub type ImageWidth = Int where 1 <= it <= 10_000
+pub const widest_image = 10_000
+
+pub type ImageWidth = Int where 1 <= it <= widest_image
 pub type Visits = Int where 0 <= it <= 100_000_000
 
 // So many visits need an image that's at least so wide.

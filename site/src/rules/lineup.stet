@@ -38,29 +38,39 @@ pub fn lineup_for(typed: Str?, chosen: [ImageWidth], survey: Survey, screens: [S
     }
   }
 
-  // Images keep every card sharp just if one of them reaches the ceiling.
-  prove every images: List<ImageWidth> {
-    is_sharp(images, survey.design, top_density)
-      == any image in images { image >= ceiling(survey, screens) }
+  text = typed else return Lineup { images: chosen, source: :chosen }
+
+  // Dropping the repeats leaves the widths just as sharp.
+  prove if read_image_widths(text) is some(widths) {
+    is_sharp(distinct(widths), survey.design, top_density)
+      == is_sharp(widths, survey.design, top_density)
   }
 
-  text = typed else return Lineup { images: chosen, source: :chosen }
-  images = own_widths(text, ceiling(survey, screens)) catch obstacle {
+  images = own_widths(text, survey, screens) catch obstacle {
     return Lineup { images: chosen, source: :fallback(obstacle) }
   }
 
   Lineup { images, source: :own }
 }
 
-fn own_widths(text: Str, needed: ImageWidth) -> List<ImageWidth> {
+fn own_widths(text: Str, survey: Survey, screens: [Screen]) -> List<ImageWidth> {
   typed = read_image_widths(text) else {
     fail if text.is_blank() { Obstacle.empty } else { Obstacle.unreadable }
   }
 
   widths = distinct(typed)
   if widths.size > most_own_widths { fail Obstacle.too_many(widths.size) }
-  if not widths.any(width => width >= needed) { fail Obstacle.too_narrow(needed) }
+  if missing_width(widths, survey, screens) is some(needed) { fail Obstacle.too_narrow(needed) }
   widths
+}
+
+// The width that the widest card needs, if none of these images is that wide.
+pub fn missing_width(images: [ImageWidth], survey: Survey, screens: [Screen]) -> ImageWidth? {
+  claim (result is none) == is_sharp(images, survey.design, sharpest(survey.design, screens))
+  claim if result is some(needed) { needed == ceiling(survey, screens) }
+
+  needed = ceiling(survey, screens)
+  if images.any(image => image >= needed) { none } else { needed }
 }
 
 fn distinct(widths: [ImageWidth]) -> List<ImageWidth> {

@@ -1,4 +1,5 @@
 // The design and the audience that are being worked on, and what follows from them.
+import ../rules/coverage { left_out }
 import ../rules/lineup { lineup_for }
 import ../rules/plan { best_plans, counted, expected_densities, sharpest }
 import ../rules/survey { Survey }
@@ -16,6 +17,7 @@ pub live warnings = warnings_for(@survey)
 pub live half_empty_rows = @warnings.filter(warning => warning.value is :half_empty(_, _))
 
 pub live counted_screens = counted(@design, @screens)
+pub live outside = left_out(@design, @screens)
 pub live visits = @counted_screens.sum(screen => Int(screen.visits))
 pub live top_density = sharpest(@design, @screens)
 pub live densities = expected_densities(@design, @screens)

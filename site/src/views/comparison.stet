@@ -1,6 +1,6 @@
 // Sets the chosen widths beside those that someone already uses, which can take their place.
-import ../rules/chooser { ImageWidth }
-import ../rules/plan { ceiling }
+import ../rules/chooser { ImageWidth, widest_image }
+import ../rules/lineup { missing_width }
 import ../rules/reading { read_image_widths }
 import ../rules/screens { density_text }
 import ../rules/tally { Tally, share, tally_of }
@@ -35,7 +35,7 @@ pub view Comparison() {
       if read_image_widths(@typed) is some(own) {
         {compare(own)}
       } else {
-        "Enter whole numbers from 1 to 10000, with commas or spaces between them."
+        "Enter whole numbers from 1 to {widest_image}, with commas or spaces between them."
       }
     </p>
   </div>
@@ -43,12 +43,11 @@ pub view Comparison() {
 }
 
 fn compare(own: [ImageWidth]) -> Text {
-  needed = ceiling(work.survey, work.screens)
-  if not own.any(image => image >= needed) {
+  if missing_width(own, work.survey, work.screens) is some(needed) {
     return "Some cards would be blurry. The widest needs {needed} px at {density_text(work.top_density)}×, and none of yours is that wide."
   }
 
-  tally = tally_of(own, work.design, work.screens) else panic("the ceiling serves every screen")
+  tally = tally_of(own, work.design, work.screens) else panic("sharp images serve every screen")
   "Yours waste {percent_text(tally.wasted_share())}. {saving_over(tally)}"
 }
 

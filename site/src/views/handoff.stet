@@ -2,7 +2,7 @@
 import extra/code_view
 import widgets/tabs
 import ../rules/conflicts { explain }
-import ../rules/coverage { is_sidebar_left_out, left_out, widened }
+import ../rules/coverage { is_sidebar_left_out, widened }
 import ../rules/snippets { markup, style_sheet }
 import ../state/form
 import ../state/work
@@ -61,7 +61,7 @@ pub view Handoff() {
 }
 
 view LeftOutWarning() {
-  outside = left_out(work.design, work.screens) else return
+  outside = work.outside else return
   wider = widened(work.design, work.screens)
 
   <div class="alert warning" id="left-out">

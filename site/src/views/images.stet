@@ -8,7 +8,7 @@ import ../state/store
 import ../state/work
 import ./comparison { Comparison }
 import ./image_chart { ImageChart }
-import ./words { percent_text }
+import ./words { percent_text, widths_text }
 
 pub view Images() {
   <section class="panel" id="images">
@@ -28,7 +28,7 @@ pub view Images() {
 }
 
 fn headline() -> Text {
-  widths = work.images.map(image => "{image}").join(", ")
+  widths = widths_text(work.images)
   if work.source is :own { "Your images are {widths} px" } else { "Export images at {widths} px" }
 }
 

@@ -1,6 +1,6 @@
 // The page's answers in brief, each of which links to its panel.
 import ../state/work
-import ./words { percent_text }
+import ./words { percent_text, widths_text }
 
 pub view Outline() {
   <nav aria-label="Results">
@@ -14,7 +14,7 @@ pub view Outline() {
     </a>
     <a href="#images">
       if work.source is :own { "Your images at " } else { "Images at " }
-      <b class="images">{work.images.map(image => "{image}").join(", ")}</b>
+      <b class="images">{widths_text(work.images)}</b>
       " waste "
       <b class="images">{percent_text(work.tally.wasted_share())}</b>
     </a>

@@ -101,9 +101,8 @@ pub view ScreenTable() {
 
 fn summary() -> Text {
   counted = "{work.visits.with_commas()} {if work.visits == 1 { "visit" } else { "visits" }} from {work.counted_screens.size.with_noun("screen", "screens")}."
-  outside = work.screens.size - work.counted_screens.size
-  if outside == 0 { return counted }
-  "{counted} That leaves out {outside} outside {work.design.narrowest}–{work.design.widest} px."
+  outside = work.outside else return counted
+  "{counted} That leaves out {outside.screens} outside {work.design.narrowest}–{work.design.widest} px."
 }
 
 fn add_screen() {

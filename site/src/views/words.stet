@@ -1,10 +1,15 @@
 // How figures are written.
+import ../rules/chooser { ImageWidth }
 
 pub fn span_text(from: Int, to: Int) -> Text {
   if from == to { "{from}" } else { "{from}–{to}" }
 }
 
 expect span_text(320, 359) == "320–359" and span_text(876, 876) == "876"
+
+pub fn widths_text(images: [ImageWidth]) -> Text { images.map(image => "{image}").join(", ") }
+
+expect widths_text([840]) == "840" and widths_text([210, 1200]) == "210, 1200"
 
 // A share that's nearly nothing or nearly everything isn't rounded all the way there.
 pub fn percent_text(share: F64) -> Text {
