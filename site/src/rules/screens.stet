@@ -29,17 +29,19 @@ pub ScreenV1 is Json
 
 // A browser's density can be a little too high, as 1.6500000953674316 is for 1.65, and an image
 // that fits exactly then looks too small to it. So the page and the exported `sizes` both take a
-// card to be a hair narrower than it is. There are this many hairs to a pixel.
-const hairs = 10_000
+// card to be narrower than it is by a trim of 0.0001 px. It's given by its decimal places, since
+// `trimmed_text` is only right if the trims in a pixel are a power of ten.
+const trim_places = 4
+const trims_per_pixel = 10.pow(trim_places)
 
 // Whether the image has a pixel for each of the card's device pixels.
 pub spec fn is_enough(image: Int, card: Int, density: Int) -> Bool {
-  image * hairs * plain_density >= (card * hairs - 1) * density
+  image * trims_per_pixel * plain_density >= (card * trims_per_pixel - 1) * density
 }
 
-// The hair makes no difference at a density of three places or fewer. At any other, it's at most
+// The trim makes no difference at a density of three places or fewer. At any other, it's at most
 // 1/2000 of an image's pixel.
-pub proof fn hair_is_harmless(image: Int, card: Int, density: Density) {
+pub proof fn trim_is_harmless(image: Int, card: Int, density: Density) {
   claim if density % 1000 == 0 {
     is_enough(image, card, density) == (image * 1_000_000 >= card * density)
   }
@@ -53,18 +55,18 @@ pub fn need(card: Int, density: Density) -> ImageWidth {
   require 1 <= card <= 2000
   claim is_enough(result, card, density) and not is_enough(result - 1, card, density)
 
-  ((card * hairs - 1) * density).ceil_div(hairs * plain_density)
+  ((card * trims_per_pixel - 1) * density).ceil_div(trims_per_pixel * plain_density)
 }
 
 // The widest card that the image is enough for.
 pub fn card_served(image: ImageWidth, density: Density) -> Int {
   claim every card: Int { is_enough(image, card, density) == (card <= result) }
 
-  (image * hairs * plain_density / density + 1) / hairs
+  (image * trims_per_pixel * plain_density / density + 1) / trims_per_pixel
 }
 
-// Prints a card's width less a hair, as in "159.9999".
-pub fn trimmed_text(card: Int) -> Text { "{card - 1}.{hairs - 1}" }
+// Prints a card's width less the trim, as in "159.9999".
+pub fn trimmed_text(card: Int) -> Text { "{card - 1}.{trims_per_pixel - 1}" }
 
 // Prints a density with no zeros at its end, as in "2" or "2.625".
 pub fn density_text(density: Density) -> Text {
@@ -72,6 +74,8 @@ pub fn density_text(density: Density) -> Text {
   while text.ends_with("0") { text.truncate(text.size - 1) }
   text.strip_suffix(".") else text
 }
+
+expect trimmed_text(160) == "159.9999" and trimmed_text(1) == "0.9999"
 
 expect need(171, 3_000_000) == 513
 expect need(182, 2_625_000) == 478  // It's 477.75, rounded up.

@@ -15,7 +15,8 @@ import ./survey { Shape, Survey, shape_of }
 
 part proofs/sizes
 
-// This stands for `min(cap, (100vw - overhead) / columns)`, with a hair taken off the cap.
+// This stands for `min(cap, (100vw - overhead) / columns)`, with the trim of screens.stet taken off
+// the cap.
 pub data Formula { cap: Int, overhead: Int, columns: Int }
 
 // The width of everything in a row but the cards, with the margins at their least.

@@ -6,6 +6,21 @@ import ./screens { Density, trimmed_text }
 import ./sizes { Formula, card_limit, overhead, sizes_for }
 import ./survey { Band, Survey }
 
+// The style sheet rounds lengths down to whole pixels. Under zoom, one can be just short of whole,
+// and would lose a pixel without these three allowances. test/real_zoomed_layouts.py needs each.
+
+// Chromium lays out in 64ths of a pixel, and lets `min-width` hold one of them early. `--screen`
+// has to round up by just that much, or a window could get one width's columns and another's cards.
+const query_slack = "1px / 64"
+
+// A zoomed length is a 32-bit float, so a sum can be off by about a thousandth of a pixel, which
+// the CSS calls a hair. This is well over that, and far too little to add a pixel to an exact sum.
+const sum_slack = "0.01px"
+
+// `--fit` starts from the grid's real width and not from `--screen`, so it needs both of the
+// others. They come to 0.026 px, which is rounded up.
+const fit_slack = "0.03px"
+
 // Each band has a media query. A grid that used `auto-fill` would give cards fractions of a pixel.
 pub fn style_sheet(survey: Survey) -> Text {
   design = survey.design
@@ -36,8 +51,8 @@ fn base_rules(design: Design, first: Band, widest_card: Int) -> Text {
     .shop \{
       {variables(design, first)}
       /* Under zoom, this is the whole width that the media queries take the window for. */
-      --screen: round(down, 100vw + 1px / 64, 1px);
-      --room: calc(var(--screen) + 0.01px - var(--overhead)); /* Sums can come out a hair short. */
+      --screen: round(down, 100vw + {query_slack}, 1px);
+      --room: calc(var(--screen) + {sum_slack} - var(--overhead)); /* Sums can come out a hair short. */
       /* The images are made for cards of up to {widest_card}px. */
       --card: {card_width(tier, widest_card)};
       --spare: calc(var(--room) - (100vw - 100%) - var(--columns) * var(--card));
@@ -85,7 +100,7 @@ fn margin_width(tier: Tier) -> Text {
 }
 
 fn fitting_width(tier: Tier) -> Text {
-  "round(down, (100% + {tier.gap}px + 0.03px) / var(--columns) - {tier.gap}px, 1px)"
+  "round(down, (100% + {tier.gap}px + {fit_slack}) / var(--columns) - {tier.gap}px, 1px)"
 }
 
 fn sidebar_rules(design: Design, is_always_shown: Bool = false) -> Text {

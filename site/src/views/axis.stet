@@ -3,8 +3,9 @@ import ../rules/design { Design }
 
 pub data Axis { low: Int, high: Int } where low < high
 
-// Starting at zero puts the cursor under the sketch's right edge. A narrow range would be crushed
-// into a corner by that, so it gets an axis of its own.
+// The axis starts at zero, as the sketch does. So the cursor is under the sketch's right edge when
+// their scales agree, which they don't on a phone, or when the sketch shrinks to show a whole card.
+// A narrow range would be crushed into a corner, so its axis starts at its narrowest screen.
 pub fn screen_axis(design: Design) -> Axis {
   low = if 2 * design.narrowest <= design.widest { 0 } else { design.narrowest }
   Axis { low, high: design.widest }
