@@ -117,7 +117,10 @@ pub proof fn visitor_gets_planned_image(
   spec layout = lay_out(design, screen)
   spec sizes = sizes_for(survey, images, densities)
   if in_force(sizes, screen) is some(formula) {
-    fetches_by(formula, sizes, layout, images, densities, density)
+    fetches_enough(formula, sizes, images, screen, card, density)
+    if densities.has(density) {
+      fetches_named(formula, sizes, layout, images, densities, density)
+    }
   }
 }
 
@@ -195,7 +198,8 @@ proof fn fetches_enough(
   }
 }
 
-proof fn fetches_by(
+// At an expected density, no image that's enough is passed over either.
+proof fn fetches_named(
   formula: Formula,
   sizes: [Run<Formula>],
   layout: Layout,
@@ -203,18 +207,12 @@ proof fn fetches_by(
   densities: [Density],
   density: Density,
 ) {
+  spec got = fetched(sizes, images, layout.screen, density)
+
   require in_force(sizes, layout.screen) == formula
     and is_faithful(formula, layout, images, densities)
-  require is_ascending(images) and layout.card <= 2000
-  require any image in images { is_enough(image, layout.card, density) }
+  require is_ascending(images) and layout.card <= 2000 and densities.has(density)
+  require got is some(image) and is_enough(image, layout.card, density)
 
-  spec got = fetched(sizes, images, layout.screen, density)
-  claim got is some(image) and is_enough(image, layout.card, density)
-  claim if densities.has(density) { got == image_for(images, need(layout.card, density)) }
-
-  prove every image in images {
-    if looks_enough(image, formula, layout.screen, density) {
-      is_enough(image, layout.card, density)
-    }
-  }
+  claim got == image_for(images, need(layout.card, density))
 }
